@@ -20,6 +20,12 @@ pub fn Surd.times(self, factor: Int) -> Surd {
   Surd { whole: @whole * factor, roots: @roots * factor }
 }
 
+pub fn Surd.halved(self) -> Surd {
+  require @whole % 2 == 0 and @roots % 2 == 0
+
+  Surd { whole: @whole / 2, roots: @roots / 2 }
+}
+
 pub fn Surd.times_root_two(self) -> Surd { Surd { whole: 2 * @roots, roots: @whole } }
 
 // An integer that stands in for the number in comparisons. The rank of a sum is the sum of the
