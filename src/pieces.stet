@@ -1,0 +1,113 @@
+// The seven pieces, and where one lies on the table. A small triangle's short edge is 4 units long,
+// which keeps every corner and the middle of every edge on whole coefficients.
+import ./plane { Direction, Edge, Point, Turn }
+import ./surd { Surd }
+
+pub type Piece = large_a | large_b | medium | small_a | small_b | square | parallelogram
+
+data Step { direction: Direction, length: Surd }
+
+fn right_triangle(leg: Surd) -> List<Step> {
+  [
+    Step { direction: :east, length: leg },
+    Step { direction: :north_west, length: leg.times_root_two() },
+    Step { direction: :south, length: leg },
+  ]
+}
+
+// A parallelogram on a base as long as a small triangle's short edge.
+fn quadrilateral(slant: Direction, length: Surd) -> List<Step> {
+  [
+    Step { direction: :east, length: Surd { whole: 4 } },
+    Step { direction: slant, length },
+    Step { direction: :west, length: Surd { whole: 4 } },
+    Step { direction: slant.opposite(), length },
+  ]
+}
+
+// A counterclockwise walk around the piece. Only the parallelogram looks different when flipped.
+fn Piece.walk(self, is_flipped: Bool) -> List<Step> {
+  match self {
+    :large_a | :large_b => right_triangle(Surd { whole: 8 })
+    :medium => right_triangle(Surd { roots: 4 })
+    :small_a | :small_b => right_triangle(Surd { whole: 4 })
+    :square => quadrilateral(:north, Surd { whole: 4 })
+    :parallelogram if is_flipped => quadrilateral(:north_west, Surd { roots: 4 })
+    :parallelogram => quadrilateral(:north_east, Surd { roots: 4 })
+  }
+}
+
+// A piece that has been laid down. Its edges go counterclockwise, and each begins at a corner.
+pub type Tile { pub readonly piece: Piece, pub readonly edges: List<Edge> }
+
+// Lays a piece with its first corner at the origin. For a triangle, that's the right angle.
+pub fn Tile.new(piece: Piece, turn: Turn = 0, is_flipped: Bool = false) -> Tile {
+  var edges = List<Edge>(), from = Point {}
+  for step in piece.walk(is_flipped) {
+    direction = step.direction.turned(turn)
+    to = from.moved(direction, step.length)
+    edges.push(Edge { from, to, direction })
+    from = to
+  }
+
+  Tile { piece, edges }
+}
+
+pub fn Tile.shifted(self, offset: Point) -> Tile {
+  Tile { piece: @piece, edges: @edges.map(edge => edge.shifted(offset)) }
+}
+
+fn Tile.lies_behind(self, other: Tile, direction: Direction) -> Bool {
+  @edges.all(mine => {
+    other.edges.all(theirs => mine.from.along(direction) <= theirs.from.along(direction))
+  })
+}
+
+// Whether a straight line runs between the two. Pieces are convex, so if they don't overlap there's
+// such a line along one of their edges.
+pub fn Tile.is_clear_of(self, other: Tile) -> Bool {
+  Direction.all.any(direction => @lies_behind(other, direction))
+}
+
+// Whether the two lie against each other along a stretch of edge.
+pub fn Tile.is_joined_to(self, other: Tile) -> Bool {
+  @edges.any(mine => other.edges.any(theirs => mine.seam_with(theirs) is not none))
+}
+
+spec fn Tile.reaches_past(self, point: Point, direction: Direction) -> Bool {
+  any edge in @edges { edge.from.along(direction) > point.along(direction) }
+}
+
+// Whether the tile reaches past the point in every direction, as it does for any point inside it.
+pub spec fn Tile.surrounds(self, point: Point) -> Bool {
+  every direction: Direction { @reaches_past(point, direction) }
+}
+
+pub proof fn clear_tiles_share_no_point(a: Tile, b: Tile, point: Point) {
+  require a.is_clear_of(b)
+
+  claim not (a.surrounds(point) and b.surrounds(point))
+
+  prove every direction: Direction {
+    if a.lies_behind(b, direction) {
+      not (a.reaches_past(point, direction) and b.reaches_past(point, direction.opposite()))
+    }
+  }
+}
+
+// The traditional square, which the pieces are cut from. Its center is at the origin.
+pub fn uncut_square() -> List<Tile> {
+  [
+    Tile(:large_a, 1),
+    Tile(:large_b, 3),
+    Tile(:small_a, 5),
+    Tile(:square, 7),
+    Tile(:small_b, 7).shifted(from_center(:north_east, Surd { whole: 4 })),
+    Tile(:medium, 2).shifted(from_center(:south_east, Surd { whole: 8 })),
+    Tile(:parallelogram, 1, is_flipped: true).shifted(from_center(:south, Surd { roots: 4 })),
+  ]
+}
+
+fn from_center(direction: Direction, distance: Surd) -> Point {
+  Point {}.moved(direction, distance)
+}
