@@ -1,8 +1,7 @@
 import ./model
+import ./samples { at }
 
 fn square_size() -> F64 { F64(128).sqrt() }
-
-fn at(x: Int, y: Int) -> Point { Point { x: Surd { whole: x }, y: Surd { whole: y } } }
 
 test "every piece keeps its traditional shape, however it's laid" {
   piece = each(Piece.all)

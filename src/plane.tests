@@ -1,4 +1,4 @@
-fn at(x: Int, y: Int) -> Point { Point { x: Surd { whole: x }, y: Surd { whole: y } } }
+import ./samples { at }
 
 fn level_edge(from: Int, to: Int, y: Int = 0) -> Edge {
   Edge { from: at(from, y), to: at(to, y), direction: if from < to { :east } else { :west } }

@@ -1,0 +1,32 @@
+// Figures that are laid out by hand, for the tests to share.
+import ./figure { Cluster, Figure }
+import ./pieces { Piece, Tile }
+import ./plane { Point, Turn }
+import ./surd { Coefficient, Surd }
+
+pub fn at(x: Coefficient, y: Coefficient) -> Point {
+  Point { x: Surd { whole: x }, y: Surd { whole: y } }
+}
+
+pub fn tile_at(piece: Piece, turn: Turn, x: Coefficient, y: Coefficient) -> Tile {
+  Tile(piece, turn).shifted(at(x, y))
+}
+
+pub fn figure_of(tiles: [Tile]) -> Figure {
+  Figure.of(Cluster.gather(tiles)) else panic("the sample breaks a rule")
+}
+
+pub fn square() -> Figure { figure_of(pieces.uncut_square()) }
+
+// 16 wide and 8 high, with the large triangles in its left half.
+pub fn rectangle_tiles() -> List<Tile> {
+  [
+    tile_at(:large_a, 0, 0, 0),
+    tile_at(:large_b, 4, 8, 8),
+    tile_at(:square, 0, 8, 0),
+    tile_at(:small_a, 2, 16, 0),
+    tile_at(:small_b, 0, 8, 4),
+    tile_at(:medium, 1, 12, 4),
+    Tile(:parallelogram, 2, is_flipped: true).shifted(at(16, 4)),
+  ]
+}
