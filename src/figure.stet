@@ -1,6 +1,6 @@
 // The rules of a figure. Pieces can only be put together through this module.
 import ./pieces { Piece, Tile }
-import ./plane { Point }
+import ./plane { Edge, Point }
 
 // Some of the pieces, in the order that they were laid.
 pub type Cluster { pub readonly tiles: List<Tile> }
@@ -22,6 +22,8 @@ pub type Figure = Cluster where it.tiles.size == 7
 pub fn Cluster.new() -> Cluster { Cluster { tiles: [] } }
 
 pub fn Cluster.has(self, piece: Piece) -> Bool { @tiles.any(tile => tile.piece == piece) }
+
+pub fn Cluster.edges(self) -> List<Edge> { @tiles.flat_map(tile => tile.edges) }
 
 pub fn Cluster.accepts(self, tile: Tile) -> Bool {
   not @has(tile.piece)
