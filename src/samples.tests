@@ -1,5 +1,8 @@
 // Figures that are laid out by hand, for the tests to share.
+import random
+import ./assemble
 import ./figure { Cluster, Figure }
+import ./outline { Outline }
 import ./pieces { Piece, Tile }
 import ./plane { Point, Turn }
 import ./surd { Coefficient, Surd }
@@ -29,4 +32,17 @@ pub fn rectangle_tiles() -> List<Tile> {
     tile_at(:medium, 1, 12, 4),
     Tile(:parallelogram, 2, is_flipped: true).shifted(at(16, 4)),
   ]
+}
+
+pub fn outline_of(cluster: Cluster) -> Outline {
+  Outline.of(cluster) else panic("the sample has no single outline")
+}
+
+// A figure that has an outline, which is loose or snug depending on the seed.
+pub fn random_figure(seed: u32) -> Figure {
+  var rng = random.new(seed)
+  loop {
+    figure = assemble.complete(Cluster(), 1 + rng.below(8), edit rng)
+    if Outline.of(figure) is not none { return figure }
+  }
 }

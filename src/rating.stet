@@ -1,0 +1,59 @@
+// Rates a figure by how much its outline gives away.
+import ./figure { Figure }
+import ./outline { Outline }
+import ./plane { Edge }
+
+// Five triangles and two quadrilaterals have this many edges, and as many corners.
+pub const edge_count = 23
+
+pub data Exposure { edges: Size, corners: Size }
+
+pub fn Exposure.clues(self) -> Int { @edges + @corners }
+
+// Each edge of a polygon, with the one before it. The corner is where the second begins.
+fn corners(polygon: [Edge]) -> List<(Edge, Edge)> {
+  List.filled_by(polygon.size, at => (polygon[(at + polygon.size - 1) % polygon.size], polygon[at]))
+}
+
+fn is_same_corner(a: (Edge, Edge), b: (Edge, Edge)) -> Bool {
+  a.1.from == b.1.from and a.0.direction == b.0.direction and a.1.direction == b.1.direction
+}
+
+// Counts the edges that no other piece lies along, and the corners that the outline shares.
+pub fn exposure(figure: Figure, silhouette: Outline) -> Exposure {
+  piece_edges = figure.edges()
+  shown = corners(silhouette.sides)
+  Exposure {
+    edges: piece_edges.count(edge => outline.is_open(edge, piece_edges)),
+    corners: figure.tiles
+      .flat_map(tile => corners(tile.edges))
+      .count(corner => shown.any(other => is_same_corner(corner, other))),
+  }
+}
+
+// From easiest to hardest. The bands were set by counting the clues of many random figures, which
+// have from 8 to 22.
+pub table Grade | title: Str | fewest_clues: Int | most_clues: Int {
+  easy          | "Easy"     | 16                | 46
+  medium        | "Medium"   | 13                | 15
+  hard          | "Hard"     | 10                | 12
+  expert        | "Expert"   | 0                 | 9
+}
+
+pub fn Exposure.grade(self) -> Grade {
+  claim if @clues() <= 2 * edge_count { result.clues_off(self) == 0 }
+
+  Grade.all.first_where(grade => @clues() >= grade.fewest_clues)
+    else panic("a count isn't negative")
+}
+
+// How many clues a figure would have to gain or lose to get this grade.
+pub fn Grade.clues_off(self, seen: Exposure) -> Int {
+  max(0, max(@fewest_clues - seen.clues(), seen.clues() - @most_clues))
+}
+
+pub proof fn giving_more_away_is_never_harder(less: Exposure, more: Exposure) {
+  require less.edges + less.corners <= more.edges + more.corners
+
+  claim Int(more.grade()) <= Int(less.grade())
+}

@@ -1,0 +1,47 @@
+import ./model { Spot }
+import ./samples
+
+fn exposure_of(figure: Figure) -> Exposure { exposure(figure, samples.outline_of(figure)) }
+
+// Only the medium triangle has a corner of the square to itself.
+expect exposure_of(samples.square()) == Exposure { edges: 6, corners: 1 }
+
+// One large and one small triangle each have a corner of the rectangle.
+expect exposure_of(samples.figure_of(samples.rectangle_tiles()))
+  == Exposure { edges: 8, corners: 2 }
+
+table grade_for(clues: Size) -> Grade {
+  0..=9   => :expert
+  10..=12 => :hard
+  13..=15 => :medium
+  else    => :easy
+}
+
+test "each count of clues has one grade" {
+  seen = Exposure { edges: each(0..=23), corners: each(0, 5, 23) }
+  expect seen.grade() == grade_for(seen.edges + seen.corners)
+  expect Grade.all.filter(grade => grade.clues_off(seen) == 0) == [seen.grade()]
+}
+
+// Probes just outside a piece's edge, this far along it.
+fn is_bare(figure: Figure, side: (Spot, Spot), share: F64) -> Bool {
+  (dx, dy) = (side.1.x - side.0.x, side.1.y - side.0.y)
+  probe = Spot { x: side.0.x + share * dx + 1e-6 * dy, y: side.0.y + share * dy - 1e-6 * dx }
+  model.count_covering(figure.tiles, probe) == 0
+}
+
+test "the counts agree with probing around each piece" (seed: u32) {
+  figure = samples.random_figure(seed)
+  shares = [0.001, 0.999] + List.filled_by(12, step => (F64(step) + 0.4142) / 12.0)
+  var edges = 0, corners = 0
+  for tile in figure.tiles {
+    sides = model.sides(model.corners(tile.edges))
+    for at, side in sides {
+      if shares.all(share => is_bare(figure, side, share)) { edges += 1 }
+      next = sides[(at + 1) % sides.size]
+      if is_bare(figure, side, 0.999) and is_bare(figure, next, 0.001) { corners += 1 }
+    }
+  }
+
+  expect exposure_of(figure) == Exposure { edges, corners }
+}
