@@ -73,3 +73,34 @@ pub fn is_shaped_like(polygon: [Spot], piece: Piece, size: F64, tolerance: F64 =
 pub fn count_covering(tiles: [Tile], spot: Spot) -> Int {
   tiles.count(tile => covers(corners(tile.edges), spot))
 }
+
+// Whether one polygon can be laid on the other, by trying each turn on both of its faces.
+pub fn is_congruent(a: [Spot], b: [Spot]) -> Bool {
+  if a.size != b.size { return false }
+  target = centered(b)
+  for face in [1.0, -1.0] {
+    for eighths in 0..8 {
+      angle = (45.0 * F64(eighths)).to_radians()
+      moved = centered(a).map(spot => Spot {
+        x: face * (spot.x * angle.cos() - spot.y * angle.sin()),
+        y: spot.x * angle.sin() + spot.y * angle.cos(),
+      })
+
+      is_match = sides(moved).all(((from, to)) => {
+        wanted = if face > 0.0 { (from, to) } else { (to, from) }
+        sides(target)
+          .any(side => side.0.distance_to(wanted.0) + side.1.distance_to(wanted.1) < 1e-6)
+      })
+
+      if is_match { return true }
+    }
+  }
+
+  false
+}
+
+fn centered(polygon: [Spot]) -> List<Spot> {
+  x = polygon.sum(spot => spot.x) / F64(polygon.size)
+  y = polygon.sum(spot => spot.y) / F64(polygon.size)
+  polygon.map(spot => Spot { x: spot.x - x, y: spot.y - y })
+}
