@@ -1,11 +1,13 @@
 // Merges a figure's pieces into the one outline that the puzzle side shows.
 import ./figure { Cluster }
-import ./plane { Direction, Edge }
+import ./plane { Direction, Edge, Point }
 import ./surd { Surd }
 
 // The sides go counterclockwise, from the leftmost of the lowest corners, and each ends in a turn.
 // So nothing here tells where one piece stops and the next begins.
 pub type Outline { pub readonly sides: List<Edge> }
+
+pub fn Outline.corners(self) -> List<Point> { @sides.map(side => side.from) }
 
 // Whether no piece lies against any part of the edge.
 pub fn is_open(edge: Edge, piece_edges: [Edge]) -> Bool {

@@ -1,11 +1,10 @@
 import ./pieces { Tile }
-import ./plane { Point }
 import ./samples { at, tile_at }
 
 fn corners_of(tiles: [Tile]) -> List<Point>? {
   cluster = Cluster.gather(tiles)
   if cluster.tiles.size != tiles.size { panic("the sample breaks a rule") }
-  (try Outline.of(cluster)).sides.map(side => side.from)
+  (try Outline.of(cluster)).corners()
 }
 
 test "the seven pieces of a rectangle merge into four sides" {
