@@ -38,19 +38,25 @@ fn span(points: [Point], direction: Direction) -> (F64, F64) {
   (distance_along(first, direction), distance_along(last, direction))
 }
 
-// Counts the corners that have no mirror image across a center line that runs along `axis`.
-fn unmatched_corners(corners: [Point], axis: Direction) -> Int {
+// Counts the sides that have no mirror image across a center line that runs along `axis`. Corners
+// won't do, since symmetric corners are often joined up in a lopsided way.
+fn unmatched_sides(silhouette: Outline, axis: Direction) -> Int {
   across = axis.right()
-  (first, last) = extremes(corners, across)
+  (first, last) = extremes(silhouette.corners(), across)
   mirror = first.along(across) + last.along(across)
-  places = corners.map(corner => (corner.along(axis), corner.along(across)))
-  places.count(((height, offset)) => not places.has((height, mirror - offset)))
+  ends = silhouette.sides.map(
+    side => (
+      (side.from.along(axis), side.from.along(across)),
+      (side.to.along(axis), side.to.along(across)),
+    )
+  )
+
+  ends.count(((from, to)) => not ends.has(((to.0, mirror - to.1), (from.0, mirror - from.1))))
 }
 
-// How many corners keep the silhouette from having mirror symmetry.
+// How many sides keep the silhouette from having mirror symmetry.
 pub fn asymmetry(silhouette: Outline) -> Int {
-  corners = silhouette.corners()
-  Direction.all[..4].map(axis => unmatched_corners(corners, axis)).min()
+  Direction.all[..4].map(axis => unmatched_sides(silhouette, axis)).min()
     else panic("there are axes")
 }
 
@@ -73,7 +79,7 @@ pub fn Pose.of(silhouette: Outline) -> Pose? {
   corners = silhouette.corners()
   down = try Direction.all
     .filter(down => fits_frame(corners, down))
-    .max_by(down => (unmatched_corners(corners, down) == 0, footing(corners, down)))
+    .max_by(down => (unmatched_sides(silhouette, down) == 0, footing(corners, down)))
   (left, right) = span(corners, down.turned(2))
   (top, bottom) = span(corners, down)
   Pose { down, center: Spot { x: (left + right) / 2.0, y: (top + bottom) / 2.0 } }

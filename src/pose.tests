@@ -8,6 +8,12 @@ fn outline_of_tiles(tiles: [Tile]) -> Outline { outline_of(Cluster.gather(tiles)
 expect asymmetry(outline_of(samples.square())) == 0
 expect asymmetry(outline_of_tiles([Tile(:parallelogram)])) > 0
 
+test "symmetric corners don't make a symmetric silhouette" {
+  // The corners are those of an 8 by 8 square, and the middles of its bottom and of the square.
+  notched = [tile_at(:large_a, 4, 8, 8), tile_at(:medium, 3, 4, 4), tile_at(:small_a, 2, 4, 0)]
+  expect asymmetry(outline_of_tiles(notched)) > 0
+}
+
 test "a triangle stands on its long edge, however it was laid" {
   silhouette = outline_of_tiles([Tile(:medium, each(0..8))])
   pose = Pose.of(silhouette) else panic("one piece fits")

@@ -1,0 +1,108 @@
+// Searches for figures that are worth a card. Pieces that are joined at random make ragged lumps,
+// so this keeps moving a few of them, and holds on to the changes that tidy the outline.
+import random { Rng }
+import ./assemble { Snugness }
+import ./figure { Cluster, Figure }
+import ./outline { Outline }
+import ./pose { Pose }
+import ./rating { Exposure, Grade }
+import ./surd { Surd }
+
+pub type Puzzle {
+  pub readonly figure: Figure,
+  pub readonly silhouette: Outline,
+  pub readonly exposure: Exposure,
+  pub readonly pose: Pose,
+}
+
+// Returns none if the figure has no clean outline, or doesn't fit on a card.
+pub fn Puzzle.of(take figure: Figure) -> Puzzle? {
+  silhouette = try Outline.of(figure)
+  pose = try Pose.of(silhouette)
+  exposure = rating.exposure(figure, silhouette)
+  Puzzle { figure, silhouette, exposure, pose }
+}
+
+pub type Style = free | symmetric
+
+// What one search aims for. Without a number of sides to aim at, most searches would end on the
+// same few plain shapes.
+data Brief { grade: Grade, style: Style, sides: Int }
+
+table snugness(grade: Grade) -> Snugness {
+  :easy   => 2
+  :medium => 3
+  :hard   => 5
+  :expert => 8
+}
+
+table fewest_sides(grade: Grade) -> Int {
+  :easy   => 11
+  :medium => 9
+  :hard   => 8
+  :expert => 7
+}
+
+// A side that's shorter than this looks like a slip, and not like a feature.
+const shortest_tidy_side = Surd { roots: 2 }
+
+// How far a puzzle is from what was asked for. The weights were chosen by looking at the cards.
+fn flaws(puzzle: Puzzle, brief: Brief) -> Int {
+  sides = puzzle.silhouette.sides
+  nicks = sides.count(side => side.length().rank() < shortest_tidy_side.rank())
+  misshapen = match brief.style {
+    :free => (sides.size - brief.sides).abs()
+    // Symmetry is rare enough that any number of sides will do, if it isn't too plain.
+    :symmetric => pose.asymmetry(puzzle.silhouette) + max(0, fewest_sides(brief.grade) - sides.size)
+  }
+
+  2 * brief.grade.clues_off(puzzle.exposure) + nicks + misshapen
+}
+
+// The square and the twelve other convex tangrams are on every set of cards, and have at most six
+// sides.
+const most_sides_of_a_classic = 6
+
+fn is_worth_a_card(puzzle: Puzzle, brief: Brief) -> Bool {
+  puzzle.exposure.grade() == brief.grade
+    and puzzle.silhouette.sides.size > most_sides_of_a_classic
+    and (brief.style == :free or pose.asymmetry(puzzle.silhouette) == 0)
+}
+
+// Lifts up to three pieces, and any that only they held on, and lays them all again.
+fn rearranged(figure: Figure, grade: Grade, edit rng: Rng) -> Figure {
+  kept = rng.sample(figure.tiles, 4 + rng.below(3))
+  assemble.complete(Cluster.gather(kept), snugness(grade), edit rng)
+}
+
+fn first_draft(grade: Grade, edit rng: Rng) -> Puzzle {
+  loop {
+    if Puzzle.of(assemble.complete(Cluster(), snugness(grade), edit rng)) is some(draft) {
+      return draft
+    }
+  }
+}
+
+const rearrangements = 1500
+
+// Returns none if the search ends on a puzzle that isn't of this grade and style.
+pub fn search(grade: Grade, style: Style, edit rng: Rng) -> Puzzle? {
+  claim if result is some(puzzle) { puzzle.exposure.grade() == grade }
+
+  brief = Brief { grade, style, sides: fewest_sides(grade) + rng.below(5) }
+  var current = first_draft(grade, edit rng), current_flaws = flaws(current, brief)
+  for _ in 0..rearrangements {
+    if current_flaws == 0 { break }
+    draft = Puzzle.of(rearranged(current.figure, grade, edit rng)) else continue
+    draft_flaws = flaws(draft, brief)
+
+    // Taking ties, and now and then a step back, lets the search wander out of a dead end.
+    slack = if rng.below(5) == 0 { 2 } else { 0 }
+    if draft_flaws <= current_flaws + slack {
+      current = draft
+      current_flaws = draft_flaws
+    }
+  }
+
+  if is_worth_a_card(current, brief) { current } else { none }
+}
