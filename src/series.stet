@@ -1,0 +1,51 @@
+// The numbered cards that one seed gives. Card n is the same however many cards are asked for.
+import random { Rng }
+import ./design { Puzzle, Style }
+import ./likeness { Profile }
+import ./rating { Grade }
+
+pub type Number = Int where it >= 1
+
+pub data Card { seed: Int, number: Number, puzzle: Puzzle }
+
+// No figure of this grade was found that's unlike all of the earlier ones.
+pub data RanOut { number: Number, grade: Grade }
+
+// `dealt` has the silhouette of each card so far.
+pub type Series { seed: Int, rng: Rng, dealt: List<Profile> }
+  // No silhouette is a turn or a reflection of an earlier one.
+  claim every later in 0..@dealt.size, earlier in 0..later {
+    not @dealt[earlier].is_like(@dealt[later])
+  }
+
+pub fn Series.new(seed: Int) -> Series { Series { seed, rng: random.new(seed), dealt: [] } }
+
+// The grades take turns, so that any run of cards is an even mix.
+fn grade_of(number: Number) -> Grade { Grade.all[(number - 1) % Grade.all.size] }
+
+// Symmetric figures are few, and an expert's are fewest, so a card soon settles for a free one.
+const symmetric_attempts = 4
+const usual_attempts = 500
+
+// Every third card tries to be symmetric.
+fn style_of(number: Number, attempt: Int) -> Style {
+  if number % 3 == 1 and attempt < symmetric_attempts { :symmetric } else { :free }
+}
+
+pub fn Series.deal(edit self, attempts: Size = usual_attempts) -> Card {
+  claim if succeeds { @dealt == old @dealt + [Profile(result.puzzle.silhouette)] }
+  claim if succeeds { result.number == @dealt.size }
+  claim if fails { @dealt == old @dealt }
+
+  number = @dealt.size + 1
+  grade = grade_of(number)
+  for attempt in 0..attempts {
+    puzzle = design.search(grade, style_of(number, attempt), edit @rng) else continue
+    profile = Profile(puzzle.silhouette)
+    if @dealt.any(earlier => earlier.is_like(profile)) { continue }
+    @dealt.push(profile)
+    return Card { seed: @seed, number, puzzle }
+  }
+
+  fail RanOut { number, grade }
+}
