@@ -95,6 +95,8 @@ pub proof fn clear_tiles_share_no_point(a: Tile, b: Tile, point: Point) {
   }
 }
 
+pub const square_side = Surd { roots: 8 }
+
 // The traditional square, which the pieces are cut from. Its center is at the origin.
 pub fn uncut_square() -> List<Tile> {
   [
