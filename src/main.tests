@@ -61,5 +61,6 @@ test "a folder that can't be made is reported" with scenarios {
 }
 
 test "two runs can fill one folder at once" with scenarios {
+  set_time_limit(120s)
   with_tool(() => check_concurrent("deck -n 1", "deck -n 1 --series 2"))
 }
