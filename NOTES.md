@@ -16,3 +16,16 @@
 5. I'm never dealt a figure that's just an earlier one turned or flipped over.
 6. The pieces that I cut out cover the silhouette exactly, in the way that its key shows.
 7. The more edges and corners a figure gives away, the easier its grade.
+
+## Other rules
+- Two joined edges meet at their ends or at their middles.
+- A figure is dropped if it has a hole, or if two sides that aren't neighbors come within about a
+  quarter of a small triangle's short edge, since that would print like a seam or a point.
+- A figure is dropped if it doesn't fit its card at full size, or has fewer than seven sides. That
+  leaves out the square and the other convex classics.
+- The grades take turns, from easy to expert. `--grade` keeps the series' own card numbers.
+- Cards 1, 4, 7 and so on try to be symmetric, and settle for any figure if they can't.
+- A symmetric figure stands upright if it fits that way. Any other stands on its widest footing.
+- Saving replaces files of the same name, and leaves the rest of the folder alone.
+- If 500 searches in a row find no new figure for a card, the series ends there. The earlier cards
+  stay saved, and the exit code is 1, as it is when a file can't be saved. A wrong option gives 2.
