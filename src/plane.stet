@@ -42,6 +42,16 @@ pub fn Point.along(self, direction: Direction) -> Int {
   direction.dx * @x.rank() + direction.dy * @y.rank()
 }
 
+// One point ranks above another just when it really lies farther in that direction.
+pub proof fn points_compare_exactly(a: Point, b: Point, direction: Direction) {
+  spec whole = direction.dx * (a.x.whole - b.x.whole) + direction.dy * (a.y.whole - b.y.whole)
+  spec roots = direction.dx * (a.x.roots - b.x.roots) + direction.dy * (a.y.roots - b.y.roots)
+  claim (a.along(direction) > b.along(direction)) == surd.is_positive(whole, roots)
+  claim (a.along(direction) == b.along(direction)) == (whole == 0 and roots == 0)
+
+  surd.rank_has_the_true_sign(whole, roots)
+}
+
 // A stretch of a shape's border, longer than a point, with the shape on its left.
 pub data Edge { from: Point, to: Point, direction: Direction }
   where from.along(direction) < to.along(direction)

@@ -13,6 +13,13 @@ test "a walk around an octagon ends exactly where it began" {
   expect point == at(3, 5)
 }
 
+test "points that nearly tie on a diagonal are still told apart" {
+  // The sums of their coordinates differ by 114,243 - 80,782√2, which is 0.000004.
+  whole = Point { x: Surd { whole: 30_000, roots: -40_391 }, y: Surd { whole: 30_000 } }
+  roots = Point { x: Surd { whole: -30_000, roots: 40_391 }, y: Surd { whole: -24_243 } }
+  expect whole.along(:north_east) > roots.along(:north_east)
+}
+
 test "an edge is as long as the step that made it" {
   direction = each(Direction.all)
   length = each(Surd { whole: 4 }, Surd { roots: 4 }, Surd { whole: 8, roots: -4 })

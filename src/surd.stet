@@ -36,13 +36,24 @@ pub fn Surd.rank(self) -> Int { @whole * root_denominator + @roots * root_numera
 pub fn Surd.to_float(self) -> F64 { F64(@whole) + F64(@roots) * F64(2).sqrt() }
 
 // Whether whole + roots × √2 is above zero. Where the two terms pull apart, the larger square wins.
-spec fn is_positive(whole: Int, roots: Int) -> Bool {
+pub spec fn is_positive(whole: Int, roots: Int) -> Bool {
   if whole >= 0 and roots >= 0 { return whole > 0 or roots > 0 }
   if whole <= 0 and roots <= 0 { return false }
   if whole > 0 { whole * whole > 2 * roots * roots } else { 2 * roots * roots > whole * whole }
 }
 
+// Ranks have the right sign for sums of up to four numbers, as when points are compared diagonally.
+pub proof fn rank_has_the_true_sign(whole: Int, roots: Int) {
+  require -200_000 <= whole <= 200_000 and -200_000 <= roots <= 200_000
+
+  spec rank = whole * root_denominator + roots * root_numerator
+  claim (rank > 0) == is_positive(whole, roots)
+  claim (rank == 0) == (whole == 0 and roots == 0)
+}
+
 pub proof fn ranks_compare_exactly(a: Surd, b: Surd) {
   claim (a.rank() > b.rank()) == is_positive(a.whole - b.whole, a.roots - b.roots)
   claim (a.rank() == b.rank()) == (a == b)
+
+  rank_has_the_true_sign(a.whole - b.whole, a.roots - b.roots)
 }
