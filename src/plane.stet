@@ -52,6 +52,19 @@ pub proof fn points_compare_exactly(a: Point, b: Point, direction: Direction) {
   surd.rank_has_the_true_sign(whole, roots)
 }
 
+pub proof fn two_ranks_fix_a_point(a: Point, b: Point, direction: Direction) {
+  claim (a == b)
+    == (a.along(direction) == b.along(direction)
+      and a.along(direction.right()) == b.along(direction.right()))
+
+  cases direction
+}
+
+pub proof fn ranks_reverse(point: Point, direction: Direction) {
+  claim point.along(direction.opposite()) == -point.along(direction)
+  claim point.along(direction.opposite().right()) == -point.along(direction.right())
+}
+
 // A stretch of a shape's border, longer than a point, with the shape on its left.
 pub data Edge { from: Point, to: Point, direction: Direction }
   where from.along(direction) < to.along(direction)
@@ -94,4 +107,49 @@ pub fn Edge.seam_with(self, other: Edge) -> Edge? {
   to = if other.from.along(@direction) < @to.along(@direction) { other.from } else { @to }
   if from.along(@direction) >= to.along(@direction) { return none }
   Edge { from, to, direction: @direction }
+}
+
+// Whether both edges go through the point, in opposite directions.
+pub spec fn Edge.faces(self, other: Edge, point: Point) -> Bool {
+  other.direction == @direction.opposite() and @has(point) and other.has(point)
+}
+
+// Edges that face each other at more than one point have a seam.
+pub proof fn every_seam_is_found(edge: Edge, other: Edge, a: Point, b: Point) {
+  require a != b and edge.faces(other, a) and edge.faces(other, b)
+
+  claim edge.seam_with(other) is not none
+
+  two_ranks_fix_a_point(a, b, edge.direction)
+  ranks_reverse(a, edge.direction)
+  ranks_reverse(b, edge.direction)
+  ranks_reverse(other.from, edge.direction)
+  ranks_reverse(other.to, edge.direction)
+}
+
+// A seam has all of the points where the edges face each other, and no others.
+pub proof fn a_seam_is_found_whole(edge: Edge, other: Edge, point: Point) {
+  claim if edge.seam_with(other) is some(seam) {
+    seam.direction == edge.direction and seam.has(point) == edge.faces(other, point)
+  }
+}
+
+// Turning a direction turns its step, so the table and the turns can't disagree.
+pub proof fn turns_are_true(direction: Direction) {
+  claim direction.opposite().dx == -direction.dx and direction.opposite().dy == -direction.dy
+  claim direction.right().dx == direction.dy and direction.right().dy == -direction.dx
+}
+
+// An edge has just the points of the straight line between its ends. Those are the points whose
+// ranks are in line with the ends', and between them on both axes.
+pub proof fn an_edge_is_straight(edge: Edge, point: Point) {
+  spec x = point.x.rank() - edge.from.x.rank()
+  spec y = point.y.rank() - edge.from.y.rank()
+  spec width = edge.to.x.rank() - edge.from.x.rank()
+  spec height = edge.to.y.rank() - edge.from.y.rank()
+  claim width.sign() == edge.direction.dx and height.sign() == edge.direction.dy
+  claim edge.has(point)
+    == (x * edge.direction.dy == y * edge.direction.dx
+      and min(0, width) <= x <= max(0, width)
+      and min(0, height) <= y <= max(0, height))
 }
