@@ -6,6 +6,26 @@ import ./surd { Surd }
 // The sides go counterclockwise, from the leftmost of the lowest corners, and each ends in a turn.
 // So nothing here tells where one piece stops and the next begins.
 pub type Outline { pub readonly sides: List<Edge> }
+  claim is_a_loop(@sides)
+
+// Whether the second side begins where the first ends, and doesn't just carry straight on.
+spec fn meet_in_a_turn(first: Edge, second: Edge) -> Bool {
+  first.to == second.from and first.direction != second.direction
+}
+
+spec fn is_a_path(sides: [Edge]) -> Bool {
+  every at in 1..sides.size { meet_in_a_turn(sides[at - 1], sides[at]) }
+}
+
+// Whether the sides close, with a turn at every corner.
+pub spec fn is_a_loop(sides: [Edge]) -> Bool {
+  sides.size > 0 and is_a_path(sides) and meet_in_a_turn(sides[sides.size - 1], sides[0])
+}
+
+spec fn comes_no_later(a: Point, b: Point) -> Bool {
+  a.along(:north) < b.along(:north)
+    or (a.along(:north) == b.along(:north) and a.along(:east) <= b.along(:east))
+}
 
 pub fn Outline.corners(self) -> List<Point> { @sides.map(side => side.from) }
 
@@ -47,6 +67,8 @@ fn single_loop(cluster: Cluster) -> List<Edge>? {
     every side in sides { is_open(side, cluster.edges()) }
   }
 
+  claim if result is some(sides) { is_a_loop(sides) }
+
   var parts = border(cluster)
   lowest = try parts.find_min_by(part => (part.from.along(:north), part.from.along(:east)))
   var side = parts.swap_remove(lowest), sides = List<Edge>()
@@ -55,6 +77,16 @@ fn single_loop(cluster: Cluster) -> List<Edge>? {
     invariant is_open(side, cluster.edges())
     invariant every part in parts { is_open(part, cluster.edges()) }
     invariant every done in sides { is_open(done, cluster.edges()) }
+    invariant is_a_path(sides)
+    invariant if sides.size > 0 {
+      sides[0].from == start and meet_in_a_turn(sides[sides.size - 1], side)
+    } else {
+      side.from == start
+    }
+
+    invariant every part in parts { comes_no_later(start, part.from) }
+    invariant comes_no_later(start, side.from)
+    invariant if sides.size > 0 { comes_no_later(start, sides[0].to) }
 
     at = parts.find_where(part => part.from == side.to) else panic("a border has no loose ends")
     next = parts.swap_remove(at)
@@ -72,8 +104,18 @@ fn single_loop(cluster: Cluster) -> List<Edge>? {
   }
 
   if not parts.is_empty() { return none }
+  proof if sides.size > 0 { the_lowest_corner_is_a_turn(side, sides[0]) }
   sides.push(side)
   sides
+}
+
+proof fn the_lowest_corner_is_a_turn(last: Edge, first: Edge) {
+  require last.to == first.from
+  require comes_no_later(first.from, last.from) and comes_no_later(first.from, first.to)
+
+  claim meet_in_a_turn(last, first)
+
+  cases last.direction
 }
 
 proof fn merging_hides_no_seam(first: Edge, second: Edge, whole: Edge, other: Edge) {
