@@ -23,7 +23,13 @@ pub fn Cluster.new() -> Cluster { Cluster { tiles: [] } }
 
 pub fn Cluster.has(self, piece: Piece) -> Bool { @tiles.any(tile => tile.piece == piece) }
 
-pub fn Cluster.edges(self) -> List<Edge> { @tiles.flat_map(tile => tile.edges) }
+pub fn Cluster.edges(self) -> List<Edge> {
+  claim every edge: Edge {
+    result.has(edge) == any tile in @tiles { tile.edges.has(edge) }
+  }
+
+  @tiles.flat_map(tile => tile.edges)
+}
 
 pub fn Cluster.accepts(self, tile: Tile) -> Bool {
   not @has(tile.piece)

@@ -1,4 +1,6 @@
 // Merges a figure's pieces into the one outline that the puzzle side shows.
+part proofs/outline
+
 import ./figure { Cluster }
 import ./plane { Direction, Edge, Point }
 import ./surd { Surd }
@@ -22,11 +24,6 @@ pub spec fn is_a_loop(sides: [Edge]) -> Bool {
   sides.size > 0 and is_a_path(sides) and meet_in_a_turn(sides[sides.size - 1], sides[0])
 }
 
-spec fn comes_no_later(a: Point, b: Point) -> Bool {
-  a.along(:north) < b.along(:north)
-    or (a.along(:north) == b.along(:north) and a.along(:east) <= b.along(:east))
-}
-
 pub fn Outline.corners(self) -> List<Point> { @sides.map(side => side.from) }
 
 // Whether no piece lies against any part of the edge.
@@ -34,30 +31,75 @@ pub fn is_open(edge: Edge, piece_edges: [Edge]) -> Bool {
   piece_edges.all(other => edge.seam_with(other) is none)
 }
 
+// Whether the edge goes through the point in this direction.
+spec fn runs_through(edge: Edge, point: Point, direction: Direction) -> Bool {
+  opaque
+  edge.direction == direction and edge.has(point)
+}
+
+// Whether one of the edges goes through the point in this direction.
+pub spec fn pass_through(edges: [Edge], point: Point, direction: Direction) -> Bool {
+  any edge in edges { runs_through(edge, point, direction) }
+}
+
+// Whether the lines stay on the pieces' edges, and miss only points where two edges face each
+// other.
+pub spec fn traces(lines: [Edge], piece_edges: [Edge]) -> Bool {
+  every point: Point, direction: Direction {
+    if pass_through(lines, point, direction) {
+      pass_through(piece_edges, point, direction)
+    } else {
+      not pass_through(piece_edges, point, direction)
+        or pass_through(piece_edges, point, direction.opposite())
+    }
+  }
+}
+
 // What's left of the edge when its seams are taken out.
 fn open_parts(edge: Edge, piece_edges: [Edge]) -> List<Edge> {
   claim every part in result { is_open(part, piece_edges) }
+  claim is_left_of(result, edge, piece_edges)
 
-  if is_open(edge, piece_edges) { return [edge] }
+  if is_open(edge, piece_edges) {
+    proof an_open_edge_is_left(edge, piece_edges)
+    return [edge]
+  }
+
   seam = piece_edges.filter_map(other => edge.seam_with(other))[0]
+  prove any other in piece_edges { edge.seam_with(other) == seam }
   var parts = List<Edge>()
   if seam.from != edge.from {
     parts += open_parts(Edge { ..edge, to: seam.from }, piece_edges)
   }
 
+  spec before = parts
   if seam.to != edge.to {
     parts += open_parts(Edge { ..edge, from: seam.to }, piece_edges)
   }
 
+  spec after = parts[before.size..]
+  prove parts == before + after
+  proof the_rest_is_left(edge, seam, before, after, piece_edges)
   parts
 }
 
 // The parts of the pieces' edges that aren't seams, in no particular order.
 pub fn border(cluster: Cluster) -> List<Edge> {
   claim every part in result { is_open(part, cluster.edges()) }
+  claim traces(result, cluster.edges())
 
   piece_edges = cluster.edges()
-  piece_edges.flat_map(edge => open_parts(edge, piece_edges))
+  var parts = List<Edge>()
+  for at, edge in piece_edges {
+    invariant every part in parts { is_open(part, piece_edges) }
+    invariant traces_up_to(parts, piece_edges, at)
+
+    more = open_parts(edge, piece_edges)
+    proof one_more_edge_is_traced(parts, more, piece_edges, at)
+    parts += more
+  }
+
+  parts
 }
 
 // Follows the border, and merges the parts that run straight on. Returns none if it has more than
@@ -68,16 +110,20 @@ fn single_loop(cluster: Cluster) -> List<Edge>? {
   }
 
   claim if result is some(sides) { is_a_loop(sides) }
+  claim if result is some(sides) { traces(sides, cluster.edges()) }
 
   var parts = border(cluster)
+  spec whole_border = parts
   lowest = try parts.find_min_by(part => (part.from.along(:north), part.from.along(:east)))
   var side = parts.swap_remove(lowest), sides = List<Edge>()
   start = side.from
+  proof taking_a_part_loses_nothing(whole_border, lowest)
   while side.to != start {
     invariant is_open(side, cluster.edges())
     invariant every part in parts { is_open(part, cluster.edges()) }
     invariant every done in sides { is_open(done, cluster.edges()) }
     invariant is_a_path(sides)
+    invariant is_split_into(whole_border, sides, side, parts)
     invariant if sides.size > 0 {
       sides[0].from == start and meet_in_a_turn(sides[sides.size - 1], side)
     } else {
@@ -89,6 +135,7 @@ fn single_loop(cluster: Cluster) -> List<Edge>? {
     invariant if sides.size > 0 { comes_no_later(start, sides[0].to) }
 
     at = parts.find_where(part => part.from == side.to) else panic("a border has no loose ends")
+    spec before = parts
     next = parts.swap_remove(at)
     if next.direction == side.direction {
       merged = Edge { ..side, to: next.to }
@@ -96,8 +143,10 @@ fn single_loop(cluster: Cluster) -> List<Edge>? {
         merging_hides_no_seam(side, next, merged, other)
       }
 
+      proof merging_loses_nothing(whole_border, sides, side, before, at, merged)
       side = merged
     } else {
+      proof turning_loses_nothing(whole_border, sides, side, before, at)
       sides.push(side)
       side = next
     }
@@ -105,25 +154,9 @@ fn single_loop(cluster: Cluster) -> List<Edge>? {
 
   if not parts.is_empty() { return none }
   proof if sides.size > 0 { the_lowest_corner_is_a_turn(side, sides[0]) }
+  proof closing_loses_nothing(whole_border, sides, side, parts, cluster.edges())
   sides.push(side)
   sides
-}
-
-proof fn the_lowest_corner_is_a_turn(last: Edge, first: Edge) {
-  require last.to == first.from
-  require comes_no_later(first.from, last.from) and comes_no_later(first.from, first.to)
-
-  claim meet_in_a_turn(last, first)
-
-  cases last.direction
-}
-
-proof fn merging_hides_no_seam(first: Edge, second: Edge, whole: Edge, other: Edge) {
-  require first.to == second.from and first.direction == second.direction
-  require whole == Edge { ..first, to: second.to }
-  require first.seam_with(other) is none and second.seam_with(other) is none
-
-  claim whole.seam_with(other) is none
 }
 
 // A quarter of a small triangle's short edge. A narrower gap would print like a seam, and a
@@ -156,6 +189,9 @@ pub fn Outline.of(cluster: Cluster) -> Outline? {
   claim if result is some(outline) {
     every side in outline.sides { is_open(side, cluster.edges()) }
   }
+
+  // The sides have all of the pieces' edges but for the seams, and nothing else.
+  claim if result is some(outline) { traces(outline.sides, cluster.edges()) }
 
   sides = try single_loop(cluster)
   if is_roomy(sides) { Outline { sides } } else { none }
