@@ -10,9 +10,11 @@ import ./surd { Surd }
 pub type Outline { pub readonly sides: List<Edge> }
   claim is_a_loop(@sides)
 
-// Whether the second side begins where the first ends, and doesn't just carry straight on.
+// Whether the second side begins where the first ends, and neither carries on nor doubles back.
 spec fn meet_in_a_turn(first: Edge, second: Edge) -> Bool {
-  first.to == second.from and first.direction != second.direction
+  first.to == second.from
+    and second.direction != first.direction
+    and second.direction != first.direction.opposite()
 }
 
 spec fn is_a_path(sides: [Edge]) -> Bool {
@@ -58,6 +60,7 @@ pub spec fn traces(lines: [Edge], piece_edges: [Edge]) -> Bool {
 // What's left of the edge when its seams are taken out.
 fn open_parts(edge: Edge, piece_edges: [Edge]) -> List<Edge> {
   claim every part in result { is_open(part, piece_edges) }
+  claim every part in result { is_part_of(part, edge) }
   claim is_left_of(result, edge, piece_edges)
 
   if is_open(edge, piece_edges) {
@@ -79,6 +82,14 @@ fn open_parts(edge: Edge, piece_edges: [Edge]) -> List<Edge> {
 
   spec after = parts[before.size..]
   prove parts == before + after
+  prove every part in before { is_part_of(part, edge) } by {
+    parts_nest(part, Edge { ..edge, to: seam.from }, edge)
+  }
+
+  prove every part in after { is_part_of(part, edge) } by {
+    parts_nest(part, Edge { ..edge, from: seam.to }, edge)
+  }
+
   proof the_rest_is_left(edge, seam, before, after, piece_edges)
   parts
 }
@@ -86,12 +97,14 @@ fn open_parts(edge: Edge, piece_edges: [Edge]) -> List<Edge> {
 // The parts of the pieces' edges that aren't seams, in no particular order.
 pub fn border(cluster: Cluster) -> List<Edge> {
   claim every part in result { is_open(part, cluster.edges()) }
+  claim every part in result { is_on_a_piece(part, cluster.edges()) }
   claim traces(result, cluster.edges())
 
   piece_edges = cluster.edges()
   var parts = List<Edge>()
   for at, edge in piece_edges {
     invariant every part in parts { is_open(part, piece_edges) }
+    invariant every part in parts { is_on_a_piece(part, piece_edges) }
     invariant traces_up_to(parts, piece_edges, at)
 
     more = open_parts(edge, piece_edges)
@@ -117,12 +130,15 @@ fn single_loop(cluster: Cluster) -> List<Edge>? {
   lowest = try parts.find_min_by(part => (part.from.along(:north), part.from.along(:east)))
   var side = parts.swap_remove(lowest), sides = List<Edge>()
   start = side.from
+  spec first = side
   proof taking_a_part_loses_nothing(whole_border, lowest)
   while side.to != start {
     invariant is_open(side, cluster.edges())
     invariant every part in parts { is_open(part, cluster.edges()) }
     invariant every done in sides { is_open(done, cluster.edges()) }
+    invariant every part in parts { is_on_a_piece(part, cluster.edges()) }
     invariant is_a_path(sides)
+    invariant (sides.first() else side).direction == first.direction
     invariant is_split_into(whole_border, sides, side, parts)
     invariant if sides.size > 0 {
       sides[0].from == start and meet_in_a_turn(sides[sides.size - 1], side)
@@ -146,6 +162,7 @@ fn single_loop(cluster: Cluster) -> List<Edge>? {
       proof merging_loses_nothing(whole_border, sides, side, before, at, merged)
       side = merged
     } else {
+      proof an_open_side_never_doubles_back(side, next, cluster.edges())
       proof turning_loses_nothing(whole_border, sides, side, before, at)
       sides.push(side)
       side = next
@@ -153,6 +170,7 @@ fn single_loop(cluster: Cluster) -> List<Edge>? {
   }
 
   if not parts.is_empty() { return none }
+  proof an_open_side_never_doubles_back(side, first, cluster.edges())
   proof if sides.size > 0 { the_lowest_corner_is_a_turn(side, sides[0]) }
   proof closing_loses_nothing(whole_border, sides, side, parts, cluster.edges())
   sides.push(side)

@@ -265,7 +265,55 @@ proof fn the_lowest_corner_is_a_turn(last: Edge, first: Edge) {
   require last.to == first.from
   require comes_no_later(first.from, last.from) and comes_no_later(first.from, first.to)
 
-  claim meet_in_a_turn(last, first)
+  claim last.direction != first.direction
 
   cases last.direction
+}
+
+spec fn is_part_of(part: Edge, edge: Edge) -> Bool {
+  part.direction == edge.direction and edge.has(part.from) and edge.has(part.to)
+}
+
+proof fn parts_nest(inner: Edge, middle: Edge, outer: Edge) {
+  require is_part_of(inner, middle) and is_part_of(middle, outer)
+
+  claim is_part_of(inner, outer)
+}
+
+spec fn is_on_a_piece(part: Edge, piece_edges: [Edge]) -> Bool {
+  any edge in piece_edges { is_part_of(part, edge) }
+}
+
+proof fn doubling_back_makes_a_seam(side: Edge, next: Edge, edge: Edge) {
+  require side.to == next.from and next.direction == side.direction.opposite()
+  require is_part_of(next, edge)
+
+  claim side.seam_with(edge) is not none
+
+  plane.ranks_reverse(next.from, side.direction)
+  plane.ranks_reverse(next.to, side.direction)
+  plane.ranks_reverse(edge.from, side.direction)
+  plane.ranks_reverse(edge.to, side.direction)
+  spec other_end = if next.to.along(side.direction) > side.from.along(side.direction) {
+    next.to
+  } else {
+    side.from
+  }
+
+  plane.ranks_reverse(other_end, side.direction)
+  prove side.faces(edge, side.to)
+  prove side.faces(edge, other_end)
+  plane.every_seam_is_found(side, edge, side.to, other_end)
+}
+
+proof fn an_open_side_never_doubles_back(side: Edge, next: Edge, piece_edges: [Edge]) {
+  require side.to == next.from and is_open(side, piece_edges) and is_on_a_piece(next, piece_edges)
+
+  claim next.direction != side.direction.opposite()
+
+  if next.direction == side.direction.opposite() {
+    if piece_edges.first_where(edge => is_part_of(next, edge)) is some(edge) {
+      doubling_back_makes_a_seam(side, next, edge)
+    }
+  }
 }
