@@ -9,6 +9,7 @@ import ./surd { Surd }
 // So nothing here tells where one piece stops and the next begins.
 pub type Outline { pub readonly sides: List<Edge> }
   claim is_a_loop(@sides)
+  claim keep_their_distance(@sides)
 
 // Whether the second side begins where the first ends, and neither carries on nor doubles back.
 spec fn meet_in_a_turn(first: Edge, second: Edge) -> Bool {
@@ -191,8 +192,21 @@ fn keep_apart(a: Edge, b: Edge) -> Bool {
   })
 }
 
+// Whether two sides of a loop are neither the same side nor neighbors.
+spec fn are_strangers(earlier: Int, later: Int, count: Int) -> Bool {
+  2 <= later - earlier <= count - 2
+}
+
+spec fn keep_their_distance(sides: [Edge]) -> Bool {
+  every later in 0..sides.size, earlier in 0..later {
+    if are_strangers(earlier, later, sides.size) { keep_apart(sides[earlier], sides[later]) }
+  }
+}
+
 // Whether every two sides that aren't neighbors keep their distance.
 fn is_roomy(sides: [Edge]) -> Bool {
+  claim result == keep_their_distance(sides)
+
   for later in 2..sides.size {
     first = if later == sides.size - 1 { 1 } else { 0 }
     if not sides[first..later - 1].all(side => keep_apart(side, sides[later])) { return false }
@@ -213,4 +227,35 @@ pub fn Outline.of(cluster: Cluster) -> Outline? {
 
   sides = try single_loop(cluster)
   if is_roomy(sides) { Outline { sides } } else { none }
+}
+
+// Whether the second point is at least a unit beyond the first in this direction.
+spec fn is_a_unit_apart(a: Point, b: Point, direction: Direction) -> Bool {
+  unit = if direction.dx == 0 or direction.dy == 0 { Surd { whole: 1 } } else { Surd { roots: 1 } }
+  b.along(direction) - a.along(direction) >= unit.rank()
+}
+
+// An outline has no slit or neck that's narrower than a unit, and so it never touches itself.
+pub proof fn only_neighbors_come_close(
+  outline: Outline,
+  earlier: Size,
+  later: Size,
+  a: Point,
+  b: Point,
+) {
+  require later < outline.sides.size and are_strangers(earlier, later, outline.sides.size)
+  require outline.sides[earlier].has(a) and outline.sides[later].has(b)
+
+  claim any direction: Direction { is_a_unit_apart(a, b, direction) }
+
+  prove keep_apart(outline.sides[earlier], outline.sides[later])
+  prove every direction: Direction {
+    is_between_the_ends(outline.sides[earlier], a, direction)
+  } by {
+    an_edge_stays_between_its_ends(outline.sides[earlier], a, direction)
+  }
+
+  prove every direction: Direction { is_between_the_ends(outline.sides[later], b, direction) } by {
+    an_edge_stays_between_its_ends(outline.sides[later], b, direction)
+  }
 }

@@ -317,3 +317,16 @@ proof fn an_open_side_never_doubles_back(side: Edge, next: Edge, piece_edges: [E
     }
   }
 }
+
+spec fn is_between_the_ends(edge: Edge, point: Point, direction: Direction) -> Bool {
+  (from, to) = (edge.from.along(direction), edge.to.along(direction))
+  min(from, to) <= point.along(direction) <= max(from, to)
+}
+
+proof fn an_edge_stays_between_its_ends(edge: Edge, point: Point, direction: Direction) {
+  require edge.has(point)
+
+  claim is_between_the_ends(edge, point, direction)
+
+  cases edge.direction, direction
+}
