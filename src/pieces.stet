@@ -1,5 +1,7 @@
 // The seven pieces, and where one lies on the table. A small triangle's short edge is 4 units long,
 // which keeps every corner and the middle of every edge on whole coefficients.
+part proofs/pieces
+
 import ./plane { Direction, Edge, Point, Turn }
 import ./surd { Surd }
 
@@ -39,22 +41,57 @@ fn Piece.walk(self, is_flipped: Bool) -> List<Step> {
 
 // A piece that has been laid down. Its edges go counterclockwise, and each begins at a corner.
 pub type Tile { pub readonly piece: Piece, pub readonly edges: List<Edge> }
+  claim has_traditional_shape(@piece, @edges)
+
+// Whether the edges close into a polygon, given the square of each one's length and the turn at its
+// end. This is kept apart from `walk`, so that a slip there can't change it.
+spec fn is_polygon(edges: [Edge], squares: [Int], turns: [Int]) -> Bool {
+  edges.size == squares.size == turns.size and every at in 0..edges.size {
+    next = edges[if at + 1 == edges.size { 0 } else { at + 1 }]
+    edges[at].to == next.from
+      and edges[at].squared_length() == (squares[at], 0)
+      and edges[at].direction.turn_to(next.direction) == turns[at]
+  }
+}
+
+// The pieces of a square whose area is 128.
+spec fn has_traditional_shape(piece: Piece, edges: [Edge]) -> Bool {
+  match piece {
+    :large_a | :large_b => is_polygon(edges, [64, 128, 64], [3, 3, 2])
+    :medium => is_polygon(edges, [32, 64, 32], [3, 3, 2])
+    :small_a | :small_b => is_polygon(edges, [16, 32, 16], [3, 3, 2])
+    :square => is_polygon(edges, [16, 16, 16, 16], [2, 2, 2, 2])
+    :parallelogram => is_polygon(edges, [16, 32, 16, 32], [1, 3, 1, 3])
+      or is_polygon(edges, [16, 32, 16, 32], [3, 1, 3, 1])
+  }
+}
 
 // Lays a piece with its first corner at the origin. For a triangle, that's the right angle.
 pub fn Tile.new(piece: Piece, turn: Turn = 0, is_flipped: Bool = false) -> Tile {
+  claim result.piece == piece
+
   var edges = List<Edge>(), from = Point {}
-  for step in piece.walk(is_flipped) {
+  steps = piece.walk(is_flipped)
+  for at, step in steps {
+    invariant edges.size == at and follow(edges, steps, turn)
+    invariant from == if at == 0 { Point {} } else { edges[at - 1].to }
+
     direction = step.direction.turned(turn)
     to = from.moved(direction, step.length)
     edges.push(Edge { from, to, direction })
     from = to
   }
 
+  proof a_walk_makes_its_piece(piece, is_flipped, turn, edges)
   Tile { piece, edges }
 }
 
 pub fn Tile.shifted(self, offset: Point) -> Tile {
-  Tile { piece: @piece, edges: @edges.map(edge => edge.shifted(offset)) }
+  claim result.piece == @piece
+
+  edges = @edges.map(edge => edge.shifted(offset))
+  proof shifting_keeps_the_shape(@piece, @edges, edges, offset)
+  Tile { piece: @piece, edges }
 }
 
 fn Tile.lies_behind(self, other: Tile, direction: Direction) -> Bool {

@@ -71,6 +71,8 @@ pub data Edge { from: Point, to: Point, direction: Direction }
     and from.along(direction.right()) == to.along(direction.right())
 
 pub fn Edge.shifted(self, offset: Point) -> Edge {
+  claim result.squared_length() == @squared_length()
+
   Edge { from: @from.plus(offset), to: @to.plus(offset), direction: @direction }
 }
 
@@ -78,6 +80,14 @@ pub fn Edge.length(self) -> Surd {
   span = @to.minus(@from)
   step = if @direction.dx == 0 { span.y.times(@direction.dy) } else { span.x.times(@direction.dx) }
   if @direction.is_diagonal() { step.times_root_two() } else { step }
+}
+
+// The square of the edge's length, by Pythagoras, as its whole part and its multiple of √2.
+pub spec fn Edge.squared_length(self) -> (Int, Int) {
+  opaque
+  x = surd.squared(@to.x.whole - @from.x.whole, @to.x.roots - @from.x.roots)
+  y = surd.squared(@to.y.whole - @from.y.whole, @to.y.roots - @from.y.roots)
+  (x.0 + y.0, x.1 + y.1)
 }
 
 pub fn Edge.middle(self) -> Point { @from.moved(@direction, @length().halved()) }

@@ -35,6 +35,11 @@ pub fn Surd.rank(self) -> Int { @whole * root_denominator + @roots * root_numera
 // This rounds, so it's for drawing, and never for deciding whether pieces fit.
 pub fn Surd.to_float(self) -> F64 { F64(@whole) + F64(@roots) * F64(2).sqrt() }
 
+// The square of whole + roots × √2, in the same two parts.
+pub spec fn squared(whole: Int, roots: Int) -> (Int, Int) {
+  (whole * whole + 2 * roots * roots, 2 * whole * roots)
+}
+
 // Whether whole + roots × √2 is above zero. Where the two terms pull apart, the larger square wins.
 pub spec fn is_positive(whole: Int, roots: Int) -> Bool {
   if whole >= 0 and roots >= 0 { return whole > 0 or roots > 0 }
