@@ -14,9 +14,16 @@ pub type Puzzle {
   pub readonly exposure: Exposure,
   pub readonly pose: Pose,
 }
+  // The silhouette is this figure's own, and so are the counts and the pose.
+  claim every side in @silhouette.sides { outline.is_open(side, @figure.edges()) }
+  claim outline.traces(@silhouette.sides, @figure.edges())
+  claim @exposure == rating.exposure(@figure, @silhouette)
+  claim identical(Pose.of(@silhouette), some(@pose))
 
 // Returns none if the figure has no clean outline, or doesn't fit on a card.
 pub fn Puzzle.of(take figure: Figure) -> Puzzle? {
+  claim if result is some(puzzle) { puzzle.figure == old figure }
+
   silhouette = try Outline.of(figure)
   pose = try Pose.of(silhouette)
   exposure = rating.exposure(figure, silhouette)
@@ -88,6 +95,7 @@ const rearrangements = 1500
 // Returns none if the search ends on a puzzle that isn't of this grade and style.
 pub fn search(grade: Grade, style: Style, edit rng: Rng) -> Puzzle? {
   claim if result is some(puzzle) { puzzle.exposure.grade() == grade }
+  claim if result is some(puzzle) { puzzle.silhouette.sides.size >= 7 }
 
   brief = Brief { grade, style, sides: fewest_sides(grade) + rng.below(5) }
   var current = first_draft(grade, edit rng), current_flaws = flaws(current, brief)
