@@ -84,5 +84,6 @@ pub spec fn Motion.lays(self, original: Outline, image: Outline, start: Int) -> 
 }
 
 pub spec fn are_congruent(original: Outline, image: Outline) -> Bool {
+  opaque
   any motion: Motion, start: Int { motion.lays(original, image, start) }
 }

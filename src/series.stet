@@ -2,6 +2,8 @@
 import random { Rng }
 import ./design { Puzzle, Style }
 import ./likeness { Profile }
+import ./motion
+import ./outline { Outline }
 import ./rating { Grade }
 
 pub type Number = Int where it >= 1
@@ -11,14 +13,23 @@ pub data Card { seed: Int, number: Number, puzzle: Puzzle }
 // No figure of this grade was found that's unlike all of the earlier ones.
 pub data RanOut { number: Number, grade: Grade }
 
-// `dealt` has the silhouette of each card so far.
-pub type Series { seed: Int, rng: Rng, dealt: List<Profile> }
-  // No silhouette is a turn or a reflection of an earlier one.
+// `silhouettes` has the outline of each card so far, and `dealt` has their profiles.
+pub type Series { seed: Int, rng: Rng, dealt: List<Profile>, silhouettes: ProofOnly<List<Outline>> }
+  // No silhouette is an earlier one that has been moved, turned or flipped over.
+  claim every later in 0..@silhouettes.size, earlier in 0..later {
+    not motion.are_congruent(@silhouettes[earlier], @silhouettes[later])
+  }
+  claim @dealt.size == @silhouettes.size
+    and every at in 0..@dealt.size { @dealt[at].describes(@silhouettes[at]) }
   claim every later in 0..@dealt.size, earlier in 0..later {
     not @dealt[earlier].is_like(@dealt[later])
   }
 
-pub fn Series.new(seed: Int) -> Series { Series { seed, rng: random.new(seed), dealt: [] } }
+pub fn Series.new(seed: Int) -> Series {
+  claim result.silhouettes.size == 0
+
+  Series { seed, rng: random.new(seed), dealt: [], silhouettes: proof_only([]) }
+}
 
 // The grades take turns, so that any run of cards is an even mix.
 fn grade_of(number: Number) -> Grade { Grade.all[(number - 1) % Grade.all.size] }
@@ -34,8 +45,12 @@ fn style_of(number: Number, attempt: Int) -> Style {
 
 pub fn Series.deal(edit self, attempts: Size = usual_attempts) -> Card {
   claim if succeeds { @dealt == old @dealt + [Profile(result.puzzle.silhouette)] }
+  claim if succeeds {
+    @silhouettes == old @silhouettes + [result.puzzle.silhouette]
+  }
+
   claim if succeeds { result.number == @dealt.size }
-  claim if fails { @dealt == old @dealt }
+  claim if fails { @dealt == old @dealt and @silhouettes == old @silhouettes }
 
   number = @dealt.size + 1
   grade = grade_of(number)
@@ -43,7 +58,14 @@ pub fn Series.deal(edit self, attempts: Size = usual_attempts) -> Card {
     puzzle = design.search(grade, style_of(number, attempt), edit @rng) else continue
     profile = Profile(puzzle.silhouette)
     if @dealt.any(earlier => earlier.is_like(profile)) { continue }
+    prove every at in 0..@dealt.size {
+      not motion.are_congruent(@silhouettes[at], puzzle.silhouette)
+    } by {
+      likeness.likeness_is_congruence(@silhouettes[at], puzzle.silhouette, @dealt[at], profile)
+    }
+
     @dealt.push(profile)
+    @silhouettes = proof_only(@silhouettes + [puzzle.silhouette])
     return Card { seed: @seed, number, puzzle }
   }
 
