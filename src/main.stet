@@ -37,7 +37,7 @@ fn summary(card: Card) -> Text {
     + "exposed edges {"{seen.edges}".pad_start(2)}, corners {"{seen.corners}".pad_start(2)}"
 }
 
-fn make_cards(options: Options) {
+fn make_cards(options: Options, attempts: Size) {
   folder = options.folder.path()
   io.make_folders(folder)
   io.save("{folder}/set-{options.size}mm.svg", drawing.set_to_cut_out(options.size))
@@ -45,7 +45,7 @@ fn make_cards(options: Options) {
   // Cards that aren't wanted are dealt too, so that those that are wanted never repeat them.
   var deck = Series(options.seed), saved = 0
   while saved < options.count {
-    card = deck.deal()
+    card = deck.deal(attempts)
     if not options.wants(card) { continue }
 
     // The key goes first, so that an interrupted run leaves no card without one.
@@ -56,9 +56,10 @@ fn make_cards(options: Options) {
   }
 }
 
-fn main() -> u8 {
+// `attempts` is how many searches a card gets before its series ends.
+fn run(attempts: Size) -> u8 {
   options = cli.read<Options>("tangram") catch e { return cli.report(e) }
-  make_cards(options) catch e {
+  make_cards(options, attempts) catch e {
     return match e {
       io.Error(reason) => io.report(1, "tangram: {reason}")
       RanOut(end) => io.report(
@@ -70,3 +71,5 @@ fn main() -> u8 {
 
   0
 }
+
+fn main() -> u8 { run(series.usual_attempts) }

@@ -1,5 +1,5 @@
 // These run the real main on a simulated machine.
-import server/scenarios { CommandResult, check_concurrent, read_file, run_command }
+import server/scenarios { CommandResult, check_concurrent, main_host, read_file, run_command }
 
 fn with_tool(scene: fn()) {
   scenarios.run(main, autostart: false, files: [("taken", "a file")], scene)
@@ -7,10 +7,20 @@ fn with_tool(scene: fn()) {
 
 fn saved(path: Str) -> Text { read_file(path) else panic("{path} wasn't saved") }
 
+// The contents of each file in the folder, by its name.
+fn files_in(folder: Str) -> Map<Text, List<u8>> {
+  var found = Map<Text, List<u8>>()
+  for path, contents in main_host().edit_disk(disk => disk.files) {
+    if path.strip_prefix("{folder}/") is some(name) { found[name] = contents }
+  }
+
+  found
+}
+
 fn listed_cards(arguments: Str) -> List<Text> {
-  run = run_command(arguments)
-  if run.exit_code != 0 { panic("{run.stderr}") }
-  run.stdout.lines().map(line => "{line.cut(' ').0}")
+  outcome = run_command(arguments)
+  if outcome.exit_code != 0 { panic("{outcome.stderr}") }
+  outcome.stdout.lines().map(line => "{line.cut(' ').0}")
 }
 
 test "it saves each card with its key, and a set, and lists the cards" with scenarios {
@@ -57,6 +67,24 @@ test "a folder that can't be made is reported" with scenarios {
     expect run_command("taken")
       == CommandResult { exit_code: 1, stderr: "tangram: \"taken\": it isn't a folder\n" }
     expect saved("taken") == "a file"
+  })
+}
+
+// A real series takes thousands of cards to run out.
+fn main_with_one_attempt() -> u8 { run(attempts: 1) }
+
+test "a series that runs out says where, and keeps the cards before that" with scenarios {
+  scenarios.run(main_with_one_attempt, autostart: false, () => {
+    ended = "tangram: found no new expert figure for card 4, so this series ends there\n"
+    whole = run_command("whole --series 2 -n 3")
+    expect whole.exit_code == 0 and whole.stdout.lines().size == 3
+    expect run_command("short --series 2 -n 5")
+      == CommandResult { exit_code: 1, stdout: whole.stdout, stderr: ended }
+    expect files_in("short") == files_in("whole")
+
+    // It's the same when the card that can't be made comes before those that were asked for.
+    expect run_command("none --series 2 --first 9") == CommandResult { exit_code: 1, stderr: ended }
+    expect files_in("none").keys() == ["set-80mm.svg"]
   })
 }
 

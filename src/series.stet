@@ -36,7 +36,7 @@ fn grade_of(number: Number) -> Grade { Grade.all[(number - 1) % Grade.all.size] 
 
 // Symmetric figures are few, and an expert's are fewest, so a card soon settles for a free one.
 const symmetric_attempts = 4
-const usual_attempts = 500
+pub const usual_attempts = 500
 
 // Every third card tries to be symmetric.
 fn style_of(number: Number, attempt: Int) -> Style {
