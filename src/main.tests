@@ -1,5 +1,7 @@
 // These run the real main on a simulated machine.
-import server/scenarios { CommandResult, check_concurrent, main_host, read_file, run_command }
+import server/scenarios {
+  CommandResult, check_concurrent, main_host, read_file, run_command, write_file,
+}
 
 fn with_tool(scene: fn()) {
   scenarios.run(main, autostart: false, files: [("taken", "a file")], scene)
@@ -67,6 +69,105 @@ test "a folder that can't be made is reported" with scenarios {
     expect run_command("taken")
       == CommandResult { exit_code: 1, stderr: "tangram: \"taken\": it isn't a folder\n" }
     expect saved("taken") == "a file"
+  })
+}
+
+// The order in which a run of two cards saves its files. This series is quick to deal.
+const two_cards = "--series 2 -n 2"
+
+const saving_order: List<Text> = [
+  "set-80mm.svg", "key-2-001.svg", "card-2-001.svg", "key-2-002.svg", "card-2-002.svg",
+]
+
+// What the run lists once this many of its files are saved.
+fn listing_after(saves: Size, whole: CommandResult) -> Text {
+  cards = saving_order[..saves].count(name => name.starts_with("card"))
+  whole.stdout.lines()[..cards].map(line => "{line}\n").join("")
+}
+
+fn first_files(saves: Size, folder: Str) -> Map<Text, List<u8>> {
+  var files = files_in(folder)
+  files.retain((name, _) => saving_order[..saves].has(name))
+  files
+}
+
+test "a file that can't be saved ends the run, and a second run finishes it" with scenarios {
+  with_tool(() => {
+    whole = run_command("whole {two_cards}")
+    expect files_in("whole").keys().sorted() == saving_order.sorted()
+    for saves, name in saving_order {
+      folder = "deck{saves}"
+      _ = main_host().edit_disk(disk => disk.folders.put("{folder}/{name}", true))
+      expect run_command("{folder} {two_cards}") == CommandResult {
+        exit_code: 1,
+        stdout: listing_after(saves, whole),
+        stderr: "tangram: \"{folder}/{name}\": it's a folder\n",
+      }
+
+      expect files_in(folder) == first_files(saves, "whole")
+    }
+
+    _ = main_host().edit_disk(disk => disk.folders.swap_remove("deck4/card-2-002.svg"))
+    expect run_command("deck4 {two_cards}") == whole
+    expect files_in("deck4") == files_in("whole")
+  })
+}
+
+test "a disk that fills up leaves no part of a file, and no card without its key" with scenarios {
+  with_tool(() => {
+    whole = run_command("whole {two_cards}")
+    for saves, name in saving_order {
+      folder = "deck{saves}"
+      room = first_files(saves, "whole").values().sum(contents => contents.size) + 100
+      main_host().edit_disk(disk => disk.free_bytes = room)
+      expect run_command("{folder} {two_cards}") == CommandResult {
+        exit_code: 1,
+        stdout: listing_after(saves, whole),
+        stderr: "tangram: \"{folder}/{name}\": the disk is full\n",
+      }
+
+      expect files_in(folder) == first_files(saves, "whole")
+    }
+  })
+}
+
+test "a power cut at any step keeps whole files, in the order that they're saved" with scenarios {
+  set_time_limit(120s)
+  with_tool(() => {
+    whole = run_command("whole {two_cards}")
+    var kept_counts = Set<Int>()
+    for changes in 0..main_host().edit_disk(disk => disk.changes_tried) {
+      folder = "deck{changes}"
+      main_host().edit_disk(disk => disk.power_loss_after = changes)
+      cut = run_command("{folder} {two_cards}")
+      main_host().edit_disk(disk => disk.restart(changes))
+      expect cut.exit_code == 1
+
+      // A temporary file may be left, as after any power cut.
+      var kept = files_in(folder)
+      kept.retain((name, _) => saving_order.has(name))
+      expect kept == first_files(kept.size, "whole")
+      expect listing_after(kept.size, whole).starts_with(cut.stdout)
+      kept_counts.add(kept.size)
+    }
+
+    expect kept_counts.has_all(Set.of([0, 1, 2, 3, 4]))
+  })
+}
+
+test "saving replaces files of the same name, and leaves the rest alone" with scenarios {
+  with_tool(() => {
+    whole = run_command("whole {two_cards}")
+    others = ["notes.txt", "card-2-003.svg", "key-1-001.svg", "set-60mm.svg"]
+    for name in saving_order { write_file("deck/{name}", "old") }
+    var expected = files_in("whole")
+    for name in others {
+      write_file("deck/{name}", "old")
+      expected[name] = "old".bytes
+    }
+
+    expect run_command("deck {two_cards}") == whole
+    expect files_in("deck") == expected
   })
 }
 
