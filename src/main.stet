@@ -4,6 +4,9 @@ import ./drawing { Millimeters }
 import ./rating { Grade }
 import ./series { Card, Number, RanOut, Series }
 
+// Nothing is removed or renamed, and each file is saved whole.
+claim never uses files except [io.make_folders, io.save]
+
 // Makes new tangram puzzles, and saves their cards, their keys and a set to cut out as SVG files.
 data Options {
   folder: cli.File,        // where to save them
@@ -37,7 +40,24 @@ fn summary(card: Card) -> Text {
     + "exposed edges {"{seen.edges}".pad_start(2)}, corners {"{seen.corners}".pad_start(2)}"
 }
 
+// The key goes first, so that an interrupted run leaves no card without one.
+fn save_card(folder: Path, card: Card, size: Millimeters) {
+  io.save("{folder}/{file_name("key", card)}", drawing.key(card, size))
+  io.save("{folder}/{file_name("card", card)}", drawing.puzzle_side(card, size))
+}
+
 fn make_cards(options: Options, attempts: Size) {
+  // A run saves only what its one series has just dealt, and lists a card only once that's saved.
+  claim Series.new.calls.size <= 1
+  claim before save_card(_, card, _) { last Series.deal returned dealt and identical(dealt, card) }
+  claim before Console.print(line) {
+    last save_card(_, card, _) returned _ and line == summary(card)
+  }
+
+  claim if succeeds {
+    io.save never failed and save_card.calls.size == options.count
+  }
+
   folder = options.folder.path()
   io.make_folders(folder)
   io.save("{folder}/set-{options.size}mm.svg", drawing.set_to_cut_out(options.size))
@@ -47,10 +67,7 @@ fn make_cards(options: Options, attempts: Size) {
   while saved < options.count {
     card = deck.deal(attempts)
     if not options.wants(card) { continue }
-
-    // The key goes first, so that an interrupted run leaves no card without one.
-    io.save("{folder}/{file_name("key", card)}", drawing.key(card, options.size))
-    io.save("{folder}/{file_name("card", card)}", drawing.puzzle_side(card, options.size))
+    save_card(folder, card, options.size)
     Console.print(summary(card))
     saved += 1
   }
