@@ -6,22 +6,28 @@ Usage: PROGRAM=path deck.py [COUNT]
 import itertools
 import math
 import os
+import re
 import subprocess
 import sys
 import xml.etree.ElementTree as xml
 
 TOLERANCE = 0.05  # Page units. Coordinates are rounded to 0.01, and a short edge is 40 long.
+SVG = "{http://www.w3.org/2000/svg}"
 
 
 def polygons(path):
     """Each polygon's corners, as complex numbers, by its color."""
-    found = list(xml.parse(path).iter("{http://www.w3.org/2000/svg}polygon"))
+    found = list(xml.parse(path).iter(SVG + "polygon"))
     by_color = {
         each.get("fill"): [complex(*map(float, pair.split(","))) for pair in each.get("points").split()]
         for each in found
     }
     assert len(by_color) == len(found), f"{path}: a color is used twice"
     return by_color
+
+
+def captions(path):
+    return [each.text for each in xml.parse(path).iter(SVG + "text")]
 
 
 def sides(polygon):
@@ -93,6 +99,53 @@ def check_card(name, silhouette, key, cut_out):
         assert abs(relative(following[1], side).imag) > 1, f"{name}: a corner marks a seam"
 
 
+def corners(polygon):
+    """Each corner, with unit steps along the sides that come before and after it."""
+    return [
+        (at, (before - at) / abs(before - at), (after - at) / abs(after - at))
+        for (before, at), (_, after) in sides(sides(polygon))
+    ]
+
+
+def count_clues(silhouette, pieces):
+    """The exposed edges and corners, as README.md defines them."""
+    edges = sum(
+        all(shared_length(side, theirs) < TOLERANCE
+            for other in pieces if other is not piece for theirs in sides(other))
+        for piece in pieces for side in sides(piece)
+    )
+    shown = sum(
+        any(all(abs(a - b) < TOLERANCE for a, b in zip(corner, theirs)) for theirs in corners(silhouette))
+        for piece in pieces for corner in corners(piece)
+    )
+    return edges, shown
+
+
+def grade_for(clues):
+    return "easy" if clues >= 16 else "medium" if clues >= 13 else "hard" if clues >= 10 else "expert"
+
+
+def with_noun(count, noun):
+    return f"{count} {noun}" + ("" if count == 1 else "s")
+
+
+def check_rating(line, card, key):
+    """The list, the card and the key all give the grade and the counts of the pieces in the key."""
+    [silhouette] = polygons(card).values()
+    edges, shown = count_clues(silhouette, list(polygons(key).values()))
+    grade = grade_for(edges + shown)
+    name = os.path.basename(card)
+    assert line == f"{name}  {grade:6}  exposed edges {edges:2}, corners {shown:2}", f"{card}: wrongly listed"
+
+    series, number = map(int, re.findall(r"\d+", name))
+    assert grade == ["easy", "medium", "hard", "expert"][(number - 1) % 4], f"{card}: it's out of turn"
+    title = f"Series {series}, No. {number}"
+    assert captions(card)[:2] == [title, grade.title()], f"{card}: wrong captions"
+    note = (f"{grade.title()}: the outline shows {with_noun(edges, 'edge')} and "
+            f"{with_noun(shown, 'corner')}, out of 23 of each.")
+    assert captions(key)[:3] == [title, "Key", note], f"{key}: wrong captions"
+
+
 def main():
     count = int(sys.argv[1]) if len(sys.argv) > 1 else 120
     listing = subprocess.check_output([os.environ["PROGRAM"], "deck", "-n", str(count)], text=True)
@@ -102,9 +155,11 @@ def main():
     cut_out = polygons("deck/set-80mm.svg")
     assert len(cut_out) == 7
     earlier = []
-    for name in names:
-        [silhouette] = polygons(f"deck/{name}").values()
-        check_card(name, silhouette, polygons(f"deck/{name.replace('card', 'key')}"), cut_out)
+    for name, line in zip(names, listing.splitlines()):
+        card, key = f"deck/{name}", f"deck/{name.replace('card', 'key')}"
+        [silhouette] = polygons(card).values()
+        check_card(name, silhouette, polygons(key), cut_out)
+        check_rating(line, card, key)
         assert not any(is_congruent(silhouette, other) for other in earlier), f"{name}: it's a repeat"
         earlier.append(silhouette)
 
