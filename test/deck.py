@@ -1,7 +1,7 @@
 #!/usr/bin/env python3
-"""Has the built program make a deck, and checks the rules from its SVG files alone.
+"""Has the built program make several decks, and checks the rules from their SVG files alone.
 
-Usage: PROGRAM=path deck.py [COUNT]
+Usage: PROGRAM=path deck.py [COUNT], where COUNT is the size of the first deck.
 """
 import itertools
 import math
@@ -12,6 +12,7 @@ import sys
 import xml.etree.ElementTree as xml
 
 TOLERANCE = 0.05  # Page units. Coordinates are rounded to 0.01, and a short edge is 40 long.
+CLEARANCE = 10  # A quarter of a short edge.
 SVG = "{http://www.w3.org/2000/svg}"
 
 
@@ -53,6 +54,25 @@ def shared_length(side, other):
 
 def seam_length(one, other):
     return sum(shared_length(a, b) for a in sides(one) for b in sides(other))
+
+
+def distance(point, side):
+    seen = relative(point, side)
+    return abs(seen - min(max(seen.real, 0), abs(side[1] - side[0])))
+
+
+def gap(side, other):
+    """The shortest distance between two sides."""
+    def straddles(one, line):
+        return relative(one[0], line).imag * relative(one[1], line).imag < -TOLERANCE
+
+    if straddles(side, other) and straddles(other, side):
+        return 0
+    return min(distance(point, far) for near, far in ((side, other), (other, side)) for point in near)
+
+
+def area(polygon):
+    return abs(sum((start.conjugate() * end).imag for start, end in sides(polygon))) / 2
 
 
 def is_outside(one, other):
@@ -97,6 +117,43 @@ def check_card(name, silhouette, key, cut_out):
     assert abs(perimeter(silhouette) - border) < 1 and abs(traced - border) < 1, f"{name}: wrong outline"
     for side, following in sides(sides(silhouette)):
         assert abs(relative(following[1], side).imag) > 1, f"{name}: a corner marks a seam"
+
+
+def check_outline(name, silhouette):
+    assert len(silhouette) >= 7, f"{name}: it's as plain as a convex classic"
+    for a, b in itertools.combinations(range(len(silhouette)), 2):
+        if 2 <= b - a <= len(silhouette) - 2:
+            width = gap(sides(silhouette)[a], sides(silhouette)[b])
+            assert width > CLEARANCE - TOLERANCE, f"{name}: it has a slit or a narrow neck"
+
+
+def check_page(path, size):
+    """The shapes stay inside the border and between the captions, and print at the right size."""
+    page = xml.parse(path).getroot()
+    left, top, width, height = map(float, page.get("viewBox").split())
+    border = {name: float(page.find(SVG + "rect").get(name)) for name in ("x", "y", "width", "height")}
+    assert left < border["x"] and border["x"] + border["width"] < left + width, f"{path}: it's cut off"
+    assert top < border["y"] and border["y"] + border["height"] < top + height, f"{path}: it's cut off"
+    upper_rule, lower_rule = map(float, re.findall(r"M\S+ (\S+?)H", page.find(SVG + "path").get("d")))
+    assert border["y"] < upper_rule < lower_rule < border["y"] + border["height"], f"{path}: wrong rules"
+
+    shapes = polygons(path).values()
+    for point in itertools.chain(*shapes):
+        assert border["x"] < point.real < border["x"] + border["width"], f"{path}: it crosses the border"
+        assert upper_rule < point.imag < lower_rule, f"{path}: it runs into the captions"
+
+    for attribute, units in (("width", width), ("height", height)):
+        scale = float(page.get(attribute).removesuffix("mm")) / units
+        assert abs(math.sqrt(sum(map(area, shapes))) * scale / size - 1) < 0.001, f"{path}: wrong scale"
+    assert f" {size} mm. " in captions(path)[-1], f"{path}: it names the wrong size"
+
+
+def check_nothing_else_shows(card):
+    """A puzzle side has its frame, its captions and one plain shape."""
+    page = xml.parse(card).getroot()
+    drawn = [each.tag.removeprefix(SVG) for each in page.iter() if each.tag != SVG + "text"]
+    assert drawn == ["svg", "title", "rect", "path", "polygon"], f"{card}: something else is drawn"
+    assert page.find(SVG + "polygon").keys() == ["points", "fill"], f"{card}: the shape isn't plain"
 
 
 def corners(polygon):
@@ -146,22 +203,49 @@ def check_rating(line, card, key):
     assert captions(key)[:3] == [title, "Key", note], f"{key}: wrong captions"
 
 
+def check_deck(folder, series, numbers, size=80, options=""):
+    """Makes a deck that should have the cards with these numbers, and returns their silhouettes."""
+    command = [os.environ["PROGRAM"], folder, "-n", str(len(numbers)), *options.split()]
+    listing = subprocess.check_output(command, text=True).splitlines()
+    cards = [f"{folder}/card-{series}-{number:03}.svg" for number in numbers]
+    keys = [f"{folder}/key-{series}-{number:03}.svg" for number in numbers]
+    cut_out = f"{folder}/set-{size}mm.svg"
+    saved = [f"{folder}/{name}" for name in os.listdir(folder)]
+    assert len(listing) == len(numbers) and sorted(saved) == sorted(cards + keys + [cut_out])
+
+    for path in saved:
+        check_page(path, size)
+    assert len(polygons(cut_out)) == 7
+
+    silhouettes = {}
+    for line, card, key in zip(listing, cards, keys):
+        [silhouette] = polygons(card).values()
+        check_card(card, silhouette, polygons(key), polygons(cut_out))
+        check_outline(card, silhouette)
+        check_nothing_else_shows(card)
+        check_rating(line, card, key)
+        silhouettes[card] = silhouette
+    return silhouettes
+
+
+def check_no_repeats(silhouettes):
+    for (earlier, one), (later, other) in itertools.combinations(silhouettes.items(), 2):
+        assert not is_congruent(one, other), f"{later}: it repeats {earlier}"
+
+
 def main():
     count = int(sys.argv[1]) if len(sys.argv) > 1 else 120
-    listing = subprocess.check_output([os.environ["PROGRAM"], "deck", "-n", str(count)], text=True)
-    names = [line.split()[0] for line in listing.splitlines()]
-    assert len(names) == count and len(os.listdir("deck")) == 2 * count + 1
+    check_no_repeats(check_deck("deck", 1, range(1, count + 1)))
 
-    cut_out = polygons("deck/set-80mm.svg")
-    assert len(cut_out) == 7
-    earlier = []
-    for name, line in zip(names, listing.splitlines()):
-        card, key = f"deck/{name}", f"deck/{name.replace('card', 'key')}"
-        [silhouette] = polygons(card).values()
-        check_card(name, silhouette, polygons(key), cut_out)
-        check_rating(line, card, key)
-        assert not any(is_congruent(silhouette, other) for other in earlier), f"{name}: it's a repeat"
-        earlier.append(silhouette)
+    # A series that's carried on in a later run, at another size.
+    check_no_repeats(
+        check_deck("small", 0, range(1, 17), 20, "--series 0 --size 20")
+        | check_deck("large", 0, range(17, 33), 1000, "--series 0 --size 1000 --first 17")
+    )
+
+    last = 2**63 - 1
+    options = f"--series {last} --grade expert --first 5"
+    check_no_repeats(check_deck("experts", last, range(8, 40, 4), 80, options))
 
 
 main()
