@@ -25,6 +25,22 @@ test "the pieces of a random figure cover its outline once over" (
   }
 }
 
+test "each piece is joined to an earlier one at the ends or the middles of two edges" (
+  seed: u32,
+  snugness: TestSnugness,
+) {
+  tiles = random_figure(seed, snugness).tiles
+  for later in 1..7 {
+    laid = tiles[..later].flat_map(tile => tile.edges)
+    expect tiles[later].edges.any(edge => laid.any(host => {
+      edge.seam_with(host) is not none
+        and (edge.from == host.to
+          or edge.to == host.from
+          or edge.from.plus(edge.to) == host.from.plus(host.to))
+    }))
+  }
+}
+
 test "snug figures have shorter outlines" {
   perimeters = [1, 12].map(snugness => {
     var total = 0.0

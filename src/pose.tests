@@ -1,3 +1,5 @@
+import random
+import ./assemble
 import ./figure { Cluster }
 import ./model
 import ./pieces { Tile }
@@ -35,4 +37,28 @@ test "a posed figure lies within the frame" (seed: u32) {
     spot = pose.place(corner)
     expect spot.x.abs() <= frame_width / 2.0 + 1e-9 and spot.y.abs() <= frame_height / 2.0 + 1e-9
   }
+}
+
+// Whether some turn brings the polygon within 23 by 26 units.
+fn can_fit(polygon: [model.Spot]) -> Bool {
+  extents = List.filled_by(4, eighths => {
+    angle = (45.0 * F64(eighths)).to_radians()
+    reach = polygon.map(spot => spot.x * angle.cos() + spot.y * angle.sin()).sorted_by(x => x)
+    reach[reach.size - 1] - reach[0]
+  })
+
+  [0, 1, 2, 3].any(at => extents[at] <= 23.0 and extents[(at + 2) % 4] <= 26.0)
+}
+
+test "a figure is dropped just when it's too long for the frame" {
+  // Only the loosest figures are ever too long.
+  var rng = random.new(1), dropped = 0
+  for _ in 0..3000 {
+    silhouette = Outline.of(assemble.complete(Cluster(), 1, edit rng)) else continue
+    fits = can_fit(model.corners(silhouette.sides))
+    expect (Pose.of(silhouette) is not none) == fits
+    if not fits { dropped += 1 }
+  }
+
+  expect dropped >= 10
 }

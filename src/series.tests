@@ -1,4 +1,5 @@
 import ./model
+import ./pose
 
 fn first_cards(seed: Int, count: Size) -> List<Card> {
   var series = Series(seed), cards = List<Card>()
@@ -21,6 +22,12 @@ test "cards are numbered from 1, and the grades take turns" {
   expect cards.map(card => Int(card.number)) == [1, 2, 3, 4, 5]
   expect cards.map(card => card.puzzle.exposure.grade().name).join(" ")
     == "easy medium hard expert easy"
+}
+
+test "cards 1, 4, 7 and so on try to be symmetric, and then settle for any figure" {
+  expect [1, 2, 3, 4, 5, 6, 7].filter(number => style_of(number, 0) == :symmetric) == [1, 4, 7]
+  expect style_of(each(1..=7), usual_attempts - 1) == :free
+  expect pose.asymmetry(first_cards(2, 1)[0].puzzle.silhouette) == 0
 }
 
 test "a search that comes up with an earlier figure is dropped" {

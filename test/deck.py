@@ -1,8 +1,9 @@
 #!/usr/bin/env python3
 """Has the built program make several decks, and checks the rules from their SVG files alone.
 
-Usage: PROGRAM=path deck.py [COUNT], where COUNT is the size of the first deck.
+Usage: PROGRAM=path deck.py [COUNT], where COUNT is the size of the first deck, from 120 up.
 """
+import hashlib
 import itertools
 import math
 import os
@@ -233,9 +234,18 @@ def check_no_repeats(silhouettes):
         assert not is_congruent(one, other), f"{later}: it repeats {earlier}"
 
 
+def check_series_is_unchanged(silhouettes):
+    """If a new version dealt other cards, --first could repeat those that are printed already."""
+    digest = hashlib.sha256(repr(list(silhouettes.values())[:120]).encode()).hexdigest()
+    assert digest.startswith("87b29de46759a94f"), "series 1 no longer has the same cards"
+
+
 def main():
     count = int(sys.argv[1]) if len(sys.argv) > 1 else 120
-    check_no_repeats(check_deck("deck", 1, range(1, count + 1)))
+    assert count >= 120
+    silhouettes = check_deck("deck", 1, range(1, count + 1))
+    check_no_repeats(silhouettes)
+    check_series_is_unchanged(silhouettes)
 
     # A series that's carried on in a later run, at another size.
     check_no_repeats(
