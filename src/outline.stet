@@ -104,8 +104,7 @@ pub fn border(cluster: Cluster) -> List<Edge> {
   piece_edges = cluster.edges()
   var parts = List<Edge>()
   for at, edge in piece_edges {
-    invariant every part in parts { is_open(part, piece_edges) }
-    invariant every part in parts { is_on_a_piece(part, piece_edges) }
+    // The parts so far are what's left of the edges so far.
     invariant traces_up_to(parts, piece_edges, at)
 
     more = open_parts(edge, piece_edges)
@@ -132,7 +131,6 @@ fn single_loop(cluster: Cluster) -> List<Edge>? {
   var side = parts.swap_remove(lowest), sides = List<Edge>()
   start = side.from
   spec first = side
-  proof taking_a_part_loses_nothing(whole_border, lowest)
   while side.to != start {
     invariant is_open(side, cluster.edges())
     invariant every part in parts { is_open(part, cluster.edges()) }
@@ -255,6 +253,7 @@ pub proof fn only_neighbors_come_close(
     an_edge_stays_between_its_ends(outline.sides[earlier], a, direction)
   }
 
+  // The same goes for the other side, so the gap between their ends is a gap between all points.
   prove every direction: Direction { is_between_the_ends(outline.sides[later], b, direction) } by {
     an_edge_stays_between_its_ends(outline.sides[later], b, direction)
   }

@@ -56,8 +56,6 @@ pub proof fn two_ranks_fix_a_point(a: Point, b: Point, direction: Direction) {
   claim (a == b)
     == (a.along(direction) == b.along(direction)
       and a.along(direction.right()) == b.along(direction.right()))
-
-  cases direction
 }
 
 pub proof fn ranks_reverse(point: Point, direction: Direction) {

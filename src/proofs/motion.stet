@@ -49,7 +49,6 @@ proof fn an_edge_is_a_ray(edge: Edge) {
 
   plane.points_compare_exactly(edge.to, edge.from, edge.direction.right())
   surd.rank_has_the_true_sign(step_of(edge).whole, step_of(edge).roots)
-  cases edge.direction
 }
 
 proof fn stretching_keeps_the_sign(number: Number, direction: Direction) {
@@ -58,17 +57,10 @@ proof fn stretching_keeps_the_sign(number: Number, direction: Direction) {
   claim number.stretched(direction).is_positive() and number.times(2).is_positive()
 }
 
-proof fn no_number_has_both_signs(number: Number) {
-  claim not (number.is_positive() and number.times(-1).is_positive())
-}
-
 proof fn rays_differ(a: Direction, a_step: Number, b: Direction, b_step: Number) {
   require a_step.is_positive() and b_step.is_positive()
 
   claim (ray(a, a_step) == ray(b, b_step)) == (a == b and a_step == b_step)
-
-  no_number_has_both_signs(a_step)
-  cases a, b
 }
 
 spec fn gain(heading: Direction, direction: Direction) -> Int {
@@ -99,7 +91,6 @@ proof fn a_shift_changes_no_span(motion: Motion, side: Edge, image: Edge) {
   claim motion.lays_side(side, image)
     == (span(image).stretched(motion.heading) == motion.side_span(span(side)))
 
-  unfold Motion.takes
   cases motion.heading, motion.is_flipped
 }
 

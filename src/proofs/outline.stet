@@ -17,11 +17,6 @@ proof fn passing_through_the_rest(parts: [Edge], at: Int, point: Point, directio
   claim pass_through(parts, point, direction)
     == (runs_through(parts[at], point, direction)
       or pass_through(parts.swap_removed(at), point, direction))
-
-  prove every index in 0..parts.size {
-    index == at
-      or parts.swap_removed(at)[if index == parts.size - 1 { at } else { index }] == parts[index]
-  }
 }
 
 // Whether the parts are what's left of one edge without its seams.
@@ -39,8 +34,6 @@ spec fn is_left_of(parts: [Edge], edge: Edge, piece_edges: [Edge]) -> Bool {
 
 proof fn an_open_edge_is_left(edge: Edge, piece_edges: [Edge]) {
   claim is_left_of([edge], edge, piece_edges)
-
-  unfold is_left_of([edge], edge, piece_edges)
 }
 
 proof fn cutting_loses_no_point(edge: Edge, seam: Edge, point: Point, direction: Direction) {
@@ -53,7 +46,6 @@ proof fn cutting_loses_no_point(edge: Edge, seam: Edge, point: Point, direction:
 
   plane.two_ranks_fix_a_point(seam.from, edge.from, edge.direction)
   plane.two_ranks_fix_a_point(seam.to, edge.to, edge.direction)
-  unfold runs_through
 }
 
 proof fn a_seam_has_a_piece_behind_it(
@@ -68,7 +60,6 @@ proof fn a_seam_has_a_piece_behind_it(
   claim runs_through(other, point, direction.opposite())
 
   plane.a_seam_is_found_whole(edge, other, point)
-  unfold runs_through
 }
 
 proof fn the_rest_is_left(
@@ -107,8 +98,6 @@ proof fn the_rest_is_left(
       if runs_through(seam, point, direction) {
         a_seam_has_a_piece_behind_it(edge, other, seam, point, direction)
       }
-
-      unfold is_left_of
     }
   }
 }
@@ -133,12 +122,9 @@ proof fn one_more_edge_is_traced(parts: [Edge], more: [Edge], piece_edges: [Edge
 
   claim traces_up_to(parts + more, piece_edges, at + 1)
 
-  unfold is_left_of
   prove every point: Point, direction: Direction {
     pass_through(parts + more, point, direction)
       == (pass_through(parts, point, direction) or pass_through(more, point, direction))
-  } by {
-    passing_through_both(parts, more, point, direction)
   }
 }
 
@@ -153,22 +139,6 @@ spec fn is_split_into(whole: [Edge], done: [Edge], side: Edge, rest: [Edge]) -> 
   }
 }
 
-proof fn taking_a_part_loses_nothing(whole: [Edge], at: Int) {
-  require 0 <= at < whole.size
-
-  claim is_split_into(whole, [], whole[at], whole.swap_removed(at))
-
-  prove every point: Point, direction: Direction {
-    pass_through(whole, point, direction)
-      == (runs_through(whole[at], point, direction)
-        or pass_through(whole.swap_removed(at), point, direction))
-  } by {
-    passing_through_the_rest(whole, at, point, direction)
-  }
-
-  unfold is_split_into
-}
-
 proof fn merging_keeps_every_point(
   first: Edge,
   second: Edge,
@@ -181,8 +151,6 @@ proof fn merging_keeps_every_point(
 
   claim runs_through(merged, point, direction)
     == (runs_through(first, point, direction) or runs_through(second, point, direction))
-
-  unfold runs_through
 }
 
 proof fn merging_loses_nothing(
@@ -199,7 +167,6 @@ proof fn merging_loses_nothing(
 
   claim is_split_into(whole, done, merged, rest.swap_removed(at))
 
-  unfold is_split_into
   prove every point: Point, direction: Direction {
     pass_through(whole, point, direction)
       == (pass_through(done, point, direction)
@@ -216,7 +183,6 @@ proof fn turning_loses_nothing(whole: [Edge], done: [Edge], side: Edge, rest: [E
 
   claim is_split_into(whole, done + [side], rest[at], rest.swap_removed(at))
 
-  unfold is_split_into
   prove every point: Point, direction: Direction {
     pass_through(whole, point, direction)
       == (pass_through(done + [side], point, direction)
@@ -242,8 +208,6 @@ proof fn closing_loses_nothing(
   unfold is_split_into
   prove every point: Point, direction: Direction {
     pass_through(whole, point, direction) == pass_through(done + [side], point, direction)
-  } by {
-    passing_through_one_more(done, side, point, direction)
   }
 }
 
@@ -266,8 +230,6 @@ proof fn the_lowest_corner_is_a_turn(last: Edge, first: Edge) {
   require comes_no_later(first.from, last.from) and comes_no_later(first.from, first.to)
 
   claim last.direction != first.direction
-
-  cases last.direction
 }
 
 spec fn is_part_of(part: Edge, edge: Edge) -> Bool {
@@ -291,9 +253,6 @@ proof fn doubling_back_makes_a_seam(side: Edge, next: Edge, edge: Edge) {
   claim side.seam_with(edge) is not none
 
   plane.ranks_reverse(next.from, side.direction)
-  plane.ranks_reverse(next.to, side.direction)
-  plane.ranks_reverse(edge.from, side.direction)
-  plane.ranks_reverse(edge.to, side.direction)
   spec other_end = if next.to.along(side.direction) > side.from.along(side.direction) {
     next.to
   } else {
@@ -327,6 +286,4 @@ proof fn an_edge_stays_between_its_ends(edge: Edge, point: Point, direction: Dir
   require edge.has(point)
 
   claim is_between_the_ends(edge, point, direction)
-
-  cases edge.direction, direction
 }

@@ -28,8 +28,6 @@ proof fn a_step_is_as_long_in_any_direction(edge: Edge, length: Surd) {
   require spans(edge, length) and length.whole % 2 == 0
 
   claim edge.squared_length() == surd.squared(length.whole, length.roots)
-
-  cases edge.direction
 }
 
 proof fn turning_keeps_the_angle(from: Direction, to: Direction, turn: Turn) {
@@ -148,8 +146,4 @@ proof fn shifting_keeps_the_shape(piece: Piece, edges: [Edge], moved: [Edge], of
   require has_traditional_shape(piece, edges) and are_shifted(edges, moved, offset)
 
   claim has_traditional_shape(piece, moved)
-
-  prove every squares: List<Int>, turns: List<Int> {
-    if is_polygon(edges, squares, turns) { is_polygon(moved, squares, turns) }
-  }
 }
