@@ -27,5 +27,7 @@
 - Cards 1, 4, 7 and so on try to be symmetric, and settle for any figure if they can't.
 - A symmetric figure stands upright if it fits that way. Any other stands on its widest footing.
 - Saving replaces files of the same name, and leaves the rest of the folder alone.
+- A run stops at the first file that can't be saved. A key is saved before its card, and a card is
+  listed only once both are saved.
 - If 500 searches in a row find no new figure for a card, the series ends there. The earlier cards
   stay saved, and the exit code is 1, as it is when a file can't be saved. A wrong option gives 2.

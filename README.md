@@ -36,19 +36,38 @@ corner is exposed if it's also a corner of the outline, with the same angle. Eac
 | expert | 9 or fewer |
 
 ## What's proved, and what's tested
-Proved:
-- Every figure has each of the seven pieces once, and no point lies inside two of them.
-- Each piece after the first lies against an earlier one along a stretch of edge, so no figure hangs
-  together by only a point.
-- No side of an outline runs along a seam.
-- Coordinates are numbers of the form a + b√2, and the comparison that fits pieces together is exact.
-- A figure with more clues never gets a harder grade. Counting the clues is only tested.
-- A series never deals a figure that it recognizes as an earlier one. That it recognizes every turn
-  and reflection is only tested.
+Proved, in exact coordinates of the form a + b√2:
+- **The pieces.** Every figure has each of the seven once, each with its traditional lengths and
+  angles, and no point lies inside two of them.
+- **The joins.** Each piece after the first lies against an earlier one along a stretch of edge, so
+  no figure hangs together by only a point.
+- **The seams.** Wherever two edges face each other at more than a point, the whole seam is found,
+  and no side of the outline runs along it.
+- **The outline.** It's one closed loop, which has all of the pieces' edges but for the seams, and
+  nothing else. At each corner it really turns, and neither runs straight on nor doubles back. Sides
+  that aren't neighbors stay at least a quarter of a small triangle's short edge apart.
+- **No repeats.** A series never deals an outline that's an earlier one moved, flipped or turned by
+  any multiple of 45 degrees. Only such copies are taken for repeats.
+- **The grades.** A puzzle's silhouette, counts and pose are worked out from its own figure, and a
+  figure with more clues never gets a harder grade. Counting the clues is only tested.
+- **A run.** It saves only cards that its one series has dealt, and lists a card only once it's
+  saved. If it succeeds, no save failed, and it saved as many cards as were asked for.
+- **The comparisons** that fit pieces together are exact, in all eight directions.
 
-Only tested, against plain floating-point geometry and by reading the saved SVG files back:
-- The pieces have their traditional shapes, and the card, the key and the set match in size.
-- The outline covers just what the pieces do, and has no corner that only marks a seam.
-- The search finds figures of every grade.
+Overlaps, joins, holes, slits, necks and repeats are checked on every figure as it's made, and one
+that fails is dropped. What's proved is that those checks let nothing bad through, and that no figure
+gets around them. The proofs don't say that the search finds anything, or that it never panics. That
+coordinates stay in range, and that a border has no loose ends, is checked at run time.
 
-Each outline is checked for holes, slits and narrow necks as it's made. That check is only tested.
+The proofs stop where exact coordinates become floating point, so all that's on a page is only
+tested. So are these:
+- The card, the key and the set match in size and print at the size that's asked for, each figure
+  fits inside its border, and the puzzle side has nothing but the one shape and its captions.
+- The grades and counts, as listed and as printed, are those of the pieces in the key.
+- The search finds figures of every grade, and series 1 keeps its first 120 cards.
+- A run that's stopped by a failed save or a power cut leaves each card, key and set whole, and no
+  card without its key. One whose series runs out says so, and keeps the earlier cards. That's tried
+  with one search for each card, in place of 500.
+
+test/deck.py rechecks the geometry and the grades from the saved SVG files alone, on 160 cards of
+three series. slow/thousand.sh does that with a thousand cards of series 1, in about three minutes.
