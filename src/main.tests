@@ -171,6 +171,28 @@ test "saving replaces files of the same name, and leaves the rest alone" with sc
   })
 }
 
+fn stated_size(path: Str) -> Text {
+  (saved(path).cut_text("a square of ").1 else panic("{path} states no size")).cut('.').0
+}
+
+test "a power cut in a run at another size leaves each card with its key" with scenarios {
+  set_time_limit(120s)
+  with_tool(() => {
+    _ = run_command("whole --series 2 -n 1")
+    for changes in 0..main_host().edit_disk(disk => disk.changes_tried) {
+      folder = "deck{changes}"
+      expect run_command("{folder} --series 2 -n 1").exit_code == 0
+      main_host().edit_disk(disk => disk.power_loss_after = changes)
+      _ = run_command("{folder} --series 2 -n 1 --size 60")
+      main_host().edit_disk(disk => disk.restart(changes))
+      for name in files_in(folder).keys() {
+        number = name.strip_prefix("card") else continue
+        expect stated_size("{folder}/key{number}") == stated_size("{folder}/{name}")
+      }
+    }
+  })
+}
+
 // A real series takes thousands of cards to run out.
 fn main_with_one_attempt() -> u8 { run(attempts: 1) }
 
