@@ -171,6 +171,25 @@ test "saving replaces files of the same name, and leaves the rest alone" with sc
   })
 }
 
+// Then no run can spoil an earlier one's deck, wherever it stops.
+test "two runs never save different pages under one name" with scenarios {
+  set_time_limit(120s)
+  with_tool(() => {
+    var pages = Map<Text, List<u8>>(), runs = 0
+    for seed in [2, 5] {
+      for size in ["", "--size 8", "--size 60", "--size 80"] {
+        for choice in ["-n 2", "-n 1 --first 2", "-n 1 --grade medium"] {
+          runs += 1
+          expect run_command("deck{runs} --series {seed} {size} {choice}").exit_code == 0
+          for name, page in files_in("deck{runs}") {
+            expect (name, pages.get_or_insert(name, page) == page) == (name, true)
+          }
+        }
+      }
+    }
+  })
+}
+
 fn stated_size(path: Str) -> Text {
   (saved(path).cut_text("a square of ").1 else panic("{path} states no size")).cut('.').0
 }
