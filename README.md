@@ -18,7 +18,8 @@ folder `deck`. It lists each card:
     card-1-002.svg  medium  exposed edges  9, corners  5
 
 Print at actual size, and the pieces cover each silhouette exactly. At the usual 80 mm, a page fits
-A4 or Letter. To use a set that you already have, give the side of its square as `--size`.
+A4 or Letter. To use a set that you already have, give the side of its square as `--size`. Any
+other size goes in the names, as in `card-2-001-60mm.svg`, so one folder can hold several.
 
 A series always has the same cards, and never repeats a figure, even turned or flipped. Two series
 may share figures, so carry on with `--first` when the regulars want more. A thousand cards take
@@ -68,6 +69,7 @@ tested. So are these:
 - A run that's stopped by a failed save or a power cut leaves each card, key and set whole, and no
   card without its key. One whose series runs out says so, and keeps the earlier cards. That's tried
   with one search for each card, in place of 500.
+- Two runs never save different pages under one name.
 
 test/deck.py rechecks the geometry and the grades from the saved SVG files alone, on 160 cards of
 three series. slow/thousand.sh does that with a thousand cards of series 1, in about three minutes.

@@ -7,14 +7,16 @@ import ./series { Card, Number, RanOut, Series }
 // Nothing is removed or renamed, and each file is saved whole.
 claim never uses files except [io.make_folders, io.save]
 
+const usual_size = 80
+
 // Makes new tangram puzzles, and saves their cards, their keys and a set to cut out as SVG files.
 data Options {
-  folder: cli.File,        // where to save them
-  count: Number = 12,      // how many cards to make
-  seed: Seed = 1,          // which series to deal from
-  first: Number = 1,       // start at this card, to carry on from an earlier run
-  grade: Grade?,           // keep only the cards of this grade
-  size: Millimeters = 80,  // the side of the square that the pieces make
+  folder: cli.File,                // where to save them
+  count: Number = 12,              // how many cards to make
+  seed: Seed = 1,                  // which series to deal from
+  first: Number = 1,               // start at this card, to carry on from an earlier run
+  grade: Grade?,                   // keep only the cards of this grade
+  size: Millimeters = usual_size,  // the side of the square that the pieces make
 }
 
 type Seed = Int where it >= 0
@@ -32,18 +34,22 @@ fn Options.wants(self, card: Card) -> Bool {
   card.number >= @first and (@grade is none or @grade == card.puzzle.exposure.grade())
 }
 
-fn file_name(kind: Str, card: Card) -> Text { "{kind}-{card.seed}-{card.number.zero_pad(3)}.svg" }
+// A name always means the same page, so that one run can't spoil another's cards.
+fn file_name(kind: Str, card: Card, size: Millimeters) -> Text {
+  suffix = if size == usual_size { "" } else { "-{size}mm" }
+  "{kind}-{card.seed}-{card.number.zero_pad(3)}{suffix}.svg"
+}
 
-fn summary(card: Card) -> Text {
+fn summary(card: Card, size: Millimeters) -> Text {
   seen = card.puzzle.exposure
-  "{file_name("card", card)}  {seen.grade().name.pad_end(6)}  "
+  "{file_name("card", card, size)}  {seen.grade().name.pad_end(6)}  "
     + "exposed edges {"{seen.edges}".pad_start(2)}, corners {"{seen.corners}".pad_start(2)}"
 }
 
 // The key goes first, so that an interrupted run leaves no card without one.
 fn save_card(folder: Path, card: Card, size: Millimeters) {
-  io.save("{folder}/{file_name("key", card)}", drawing.key(card, size))
-  io.save("{folder}/{file_name("card", card)}", drawing.puzzle_side(card, size))
+  io.save("{folder}/{file_name("key", card, size)}", drawing.key(card, size))
+  io.save("{folder}/{file_name("card", card, size)}", drawing.puzzle_side(card, size))
 }
 
 fn make_cards(options: Options, attempts: Size) {
@@ -51,7 +57,7 @@ fn make_cards(options: Options, attempts: Size) {
   claim Series.new.calls.size <= 1
   claim before save_card(_, card, _) { last Series.deal returned dealt and identical(dealt, card) }
   claim before Console.print(line) {
-    last save_card(_, card, _) returned _ and line == summary(card)
+    last save_card(_, card, size) returned _ and line == summary(card, size)
   }
 
   claim if succeeds {
@@ -68,7 +74,7 @@ fn make_cards(options: Options, attempts: Size) {
     card = deck.deal(attempts)
     if not options.wants(card) { continue }
     save_card(folder, card, options.size)
-    Console.print(summary(card))
+    Console.print(summary(card, options.size))
     saved += 1
   }
 }

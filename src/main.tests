@@ -27,19 +27,19 @@ fn listed_cards(arguments: Str) -> List<Text> {
 
 test "it saves each card with its key, and a set, and lists the cards" with scenarios {
   with_tool(() => {
-    listing = "card-5-001.svg  easy    exposed edges 11, corners  5\n"
-      + "card-5-002.svg  medium  exposed edges  9, corners  4\n"
+    listing = "card-5-001-100mm.svg  easy    exposed edges 11, corners  5\n"
+      + "card-5-002-100mm.svg  medium  exposed edges  9, corners  4\n"
     expect run_command("new/deck -n 2 --series 5 --size 100") == CommandResult { stdout: listing }
 
     var deck = Series(5)
-    for name in ["5-001", "5-002"] {
+    for name in ["5-001-100mm", "5-002-100mm"] {
       card = deck.deal()
       expect saved("new/deck/card-{name}.svg") == drawing.puzzle_side(card, 100)
       expect saved("new/deck/key-{name}.svg") == drawing.key(card, 100)
     }
 
     expect saved("new/deck/set-100mm.svg") == drawing.set_to_cut_out(100)
-    expect read_file("new/deck/card-5-003.svg") is none
+    expect read_file("new/deck/card-5-003-100mm.svg") is none
   })
 }
 

@@ -195,7 +195,7 @@ def check_rating(line, card, key):
     name = os.path.basename(card)
     assert line == f"{name}  {grade:6}  exposed edges {edges:2}, corners {shown:2}", f"{card}: wrongly listed"
 
-    series, number = map(int, re.findall(r"\d+", name))
+    series, number = map(int, re.findall(r"\d+", name)[:2])
     assert grade == ["easy", "medium", "hard", "expert"][(number - 1) % 4], f"{card}: it's out of turn"
     title = f"Series {series}, No. {number}"
     assert captions(card)[:2] == [title, grade.title()], f"{card}: wrong captions"
@@ -208,8 +208,9 @@ def check_deck(folder, series, numbers, size=80, options=""):
     """Makes a deck that should have the cards with these numbers, and returns their silhouettes."""
     command = [os.environ["PROGRAM"], folder, "-n", str(len(numbers)), *options.split()]
     listing = subprocess.check_output(command, text=True).splitlines()
-    cards = [f"{folder}/card-{series}-{number:03}.svg" for number in numbers]
-    keys = [f"{folder}/key-{series}-{number:03}.svg" for number in numbers]
+    suffix = "" if size == 80 else f"-{size}mm"
+    cards = [f"{folder}/card-{series}-{number:03}{suffix}.svg" for number in numbers]
+    keys = [f"{folder}/key-{series}-{number:03}{suffix}.svg" for number in numbers]
     cut_out = f"{folder}/set-{size}mm.svg"
     saved = [f"{folder}/{name}" for name in os.listdir(folder)]
     assert len(listing) == len(numbers) and sorted(saved) == sorted(cards + keys + [cut_out])
