@@ -46,10 +46,27 @@ fn summary(card: Card, size: Millimeters) -> Text {
     + "exposed edges {"{seen.edges}".pad_start(2)}, corners {"{seen.corners}".pad_start(2)}"
 }
 
-// The key goes first, so that an interrupted run leaves no card without one.
+fn page_path(folder: Path, kind: Str, card: Card, size: Millimeters) -> Path {
+  "{folder}/{file_name(kind, card, size)}"
+}
+
 fn save_card(folder: Path, card: Card, size: Millimeters) {
-  io.save("{folder}/{file_name("key", card, size)}", drawing.key(card, size))
-  io.save("{folder}/{file_name("card", card, size)}", drawing.puzzle_side(card, size))
+  // The key goes first, so that an interrupted run leaves no card without one.
+  claim before io.save(path, page) {
+    if io.save never called {
+      identical(path, page_path(folder, "key", card, size))
+        and page == drawing.key(card, size).bytes
+    } else {
+      io.save returned _
+        and identical(path, page_path(folder, "card", card, size))
+        and page == drawing.puzzle_side(card, size).bytes
+    }
+  }
+
+  claim if succeeds { io.save.calls.size == 2 and io.save never failed }
+
+  io.save(page_path(folder, "key", card, size), drawing.key(card, size))
+  io.save(page_path(folder, "card", card, size), drawing.puzzle_side(card, size))
 }
 
 fn make_cards(options: Options, attempts: Size) {
