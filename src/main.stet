@@ -77,6 +77,18 @@ fn make_cards(options: Options, attempts: Size) {
     last save_card(_, card, size) returned _ and line == summary(card, size)
   }
 
+  // They're cards that were asked for, in order, so none comes twice or from before --first.
+  claim before Series.new(seed) { seed == options.seed }
+  claim before save_card(_, card, size) {
+    size == options.size
+      and card.number >= options.first
+      and (options.grade is none or options.grade == card.puzzle.exposure.grade())
+  }
+
+  claim before save_card(_, card, _) {
+    every save_card(_, earlier, _) returned _ { earlier.number < card.number }
+  }
+
   claim if succeeds {
     io.save never failed and save_card.calls.size == options.count
   }
