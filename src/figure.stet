@@ -69,3 +69,21 @@ pub proof fn no_point_is_covered_twice(figure: Figure, point: Point, a: Size, b:
 
   pieces.clear_tiles_share_no_point(figure.tiles[a], figure.tiles[b], point)
 }
+
+// Each piece after the first faces an earlier one at two different points, and so all the way
+// between.
+pub proof fn no_piece_hangs_by_a_point(figure: Figure, later: Size) {
+  require 0 < later < 7
+
+  claim any earlier in 0..later {
+    figure.tiles[earlier].shares_a_stretch_with(figure.tiles[later])
+  }
+
+  prove every earlier in 0..later {
+    if figure.tiles[earlier].is_joined_to(figure.tiles[later]) {
+      figure.tiles[earlier].shares_a_stretch_with(figure.tiles[later])
+    }
+  } by {
+    pieces.joined_tiles_share_a_stretch(figure.tiles[earlier], figure.tiles[later])
+  }
+}

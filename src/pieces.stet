@@ -132,6 +132,20 @@ pub proof fn clear_tiles_share_no_point(a: Tile, b: Tile, point: Point) {
   }
 }
 
+pub spec fn Tile.shares_a_stretch_with(self, other: Tile) -> Bool {
+  any mine in @edges, theirs in other.edges { mine.faces_along_a_stretch(theirs) }
+}
+
+pub proof fn joined_tiles_share_a_stretch(a: Tile, b: Tile) {
+  claim a.is_joined_to(b) == a.shares_a_stretch_with(b)
+
+  prove every mine: Edge, theirs: Edge {
+    (mine.seam_with(theirs) is not none) == mine.faces_along_a_stretch(theirs)
+  } by {
+    plane.a_seam_is_a_stretch(mine, theirs)
+  }
+}
+
 pub const square_side = Surd { roots: 8 }
 
 // The traditional square, which the pieces are cut from. Its center is at the origin.

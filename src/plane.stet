@@ -135,6 +135,28 @@ pub proof fn every_seam_is_found(edge: Edge, other: Edge, a: Point, b: Point) {
   ranks_reverse(other.to, edge.direction)
 }
 
+// Whether the edges face each other at more than one point.
+pub spec fn Edge.faces_along_a_stretch(self, other: Edge) -> Bool {
+  opaque
+  any a: Point, b: Point { a != b and @faces(other, a) and @faces(other, b) }
+}
+
+pub proof fn a_seam_is_a_stretch(edge: Edge, other: Edge) {
+  claim (edge.seam_with(other) is not none) == edge.faces_along_a_stretch(other)
+
+  if edge.seam_with(other) is some(seam) {
+    prove edge.faces(other, seam.from) and edge.faces(other, seam.to)
+  } else {
+    prove every a: Point, b: Point {
+      not (a != b and edge.faces(other, a) and edge.faces(other, b))
+    } by {
+      if a != b and edge.faces(other, a) and edge.faces(other, b) {
+        every_seam_is_found(edge, other, a, b)
+      }
+    }
+  }
+}
+
 // A seam has all of the points where the edges face each other, and no others.
 pub proof fn a_seam_is_found_whole(edge: Edge, other: Edge, point: Point) {
   claim if edge.seam_with(other) is some(seam) {
