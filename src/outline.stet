@@ -34,6 +34,17 @@ pub fn is_open(edge: Edge, piece_edges: [Edge]) -> Bool {
   piece_edges.all(other => edge.seam_with(other) is none)
 }
 
+pub proof fn an_open_edge_faces_no_piece(edge: Edge, piece_edges: [Edge]) {
+  claim is_open(edge, piece_edges)
+    == every other in piece_edges { not edge.faces_along_a_stretch(other) }
+
+  prove every other: Edge {
+    (edge.seam_with(other) is not none) == edge.faces_along_a_stretch(other)
+  } by {
+    plane.a_seam_is_a_stretch(edge, other)
+  }
+}
+
 // Whether the edge goes through the point in this direction.
 spec fn runs_through(edge: Edge, point: Point, direction: Direction) -> Bool {
   opaque
