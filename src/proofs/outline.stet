@@ -205,7 +205,6 @@ proof fn closing_loses_nothing(
 
   claim traces(done + [side], piece_edges)
 
-  unfold is_split_into
   prove every point: Point, direction: Direction {
     pass_through(whole, point, direction) == pass_through(done + [side], point, direction)
   }
