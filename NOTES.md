@@ -1,12 +1,21 @@
 # Notes
 
 ## Open questions about the spec
+- **Which figures are "earlier ones"?** Here, those with lower numbers in the same series. Two series
+  often overlap: about one pair in four shares a figure within twelve cards, and series 1's card 7
+  is series 2's card 19. The program could read the folder and drop what's there, but then a series
+  wouldn't always have the same cards. Nor does it know the cards that the library already has.
+- **How big are the library's own sets?** The page grows with `--size`, and above about 82 mm it's too
+  big for A4 with 10 mm margins. The program doesn't warn of that, and a browser shrinks the page to
+  fit. It could warn, or split a card across sheets.
 - **What counts as exposed?** An edge does if no other piece lies along any part of it. A corner does
   if the outline turns there by the piece's own angle, along the piece's own two edges.
-- **A silhouette may have several solutions.** It's rated by the one in its key.
-- **Must "edge to edge" join whole edges?** Here it needn't, as on traditional cards.
-- **Which figures are "earlier ones"?** Those with lower numbers in the same series. The program
-  remembers nothing between runs, and it doesn't know the cards that the library already has.
+- **A silhouette may have several solutions.** It's rated by the one in its key, so series 1's card 87
+  is hard, while the same shape is expert as series 2's card 52. Rating it by its easiest solution
+  would take a solver, and would change every series.
+- **Must "edge to edge" join whole edges?** Here it needn't, as on traditional cards. On about one card
+  in eleven, such as series 1's card 11, some pieces are joined to the rest at neither the ends nor
+  the middles of two edges. Dropping those would change every series.
 
 ## Rules that must always hold
 1. Every figure uses all seven pieces, each once.
@@ -18,7 +27,8 @@
 7. The more edges and corners a figure gives away, the easier its grade.
 
 ## Other rules
-- Two joined edges meet at their ends or at their middles.
+- A piece is laid against another so that two edges meet at their ends or at their middles. The
+  search may then move the other piece, and any stretch of edge that's still shared counts as a join.
 - A figure is dropped if it has a hole, or if two sides that aren't neighbors come within about a
   quarter of a small triangle's short edge, since that would print like a seam or a point.
 - A figure is dropped if it doesn't fit its card at full size, or has fewer than seven sides. That
@@ -31,3 +41,5 @@
   listed only once both are saved.
 - If 500 searches in a row find no new figure for a card, the series ends there. The earlier cards
   stay saved, and the exit code is 1, as it is when a file can't be saved. A wrong option gives 2.
+- If the list's reader goes away, as with `| head`, the run stops quietly with 141, and the later cards
+  aren't made. If the list can't be written, the cards are still saved, and the exit code is 101.

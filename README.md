@@ -17,13 +17,16 @@ folder `deck`. It lists each card:
     card-1-001.svg  easy    exposed edges 12, corners  6
     card-1-002.svg  medium  exposed edges  9, corners  5
 
-Print at actual size, and the pieces cover each silhouette exactly. At the usual 80 mm, a page fits
-A4 or Letter. To use a set that you already have, give the side of its square as `--size`. Any
-other size goes in the names, as in `card-2-001-60mm.svg`, so one folder can hold several.
+Print at actual size, and the pieces cover each silhouette exactly. To use a set that you already
+have, give the side of its square as `--size`. Any size but the usual 80 mm goes in the names, as in
+`card-2-001-60mm.svg`, so one folder can hold several.
+
+A page is 2.3 times the size across, and 3 times down, so up to about 82 mm it fits A4 or Letter.
+Above that, use larger paper, since a browser shrinks the page to fit, and the pieces then won't match.
 
 A series always has the same cards, and never repeats a figure, even turned or flipped. Two series
-may share figures, so carry on with `--first` when the regulars want more. A thousand cards take
-about 100 seconds, and later ones come more slowly.
+often share figures, so carry on with `--first` when the regulars want more. That deals the earlier
+cards again, without saving them. A thousand take about 100 seconds, and later ones come more slowly.
 
 ## Grades
 The pieces have 23 edges and 23 corners. An edge is exposed if no other piece lies along it, and a
@@ -51,8 +54,11 @@ Proved, in exact coordinates of the form a + b√2:
   any multiple of 45 degrees. Only such copies are taken for repeats.
 - **The grades.** A puzzle's silhouette, counts and pose are worked out from its own figure, and a
   figure with more clues never gets a harder grade. Counting the clues is only tested.
-- **A run.** It saves only cards that its one series has dealt, and lists a card only once it's
-  saved. If it succeeds, no save failed, and it saved as many cards as were asked for.
+- **A run.** Each card that it saves was dealt by the series that was asked for, has the grade that
+  was asked for, and doesn't come before `--first`. They're saved in order, and none twice. A card's
+  key is saved first, then its puzzle side, and only then is it listed. If the run succeeds, no save
+  failed, and it saved as many cards as were asked for. That it skips none, and that each page has a
+  name of its own, is only tested.
 - **The comparisons** that fit pieces together are exact, in all eight directions.
 
 Overlaps, joins, holes, slits, necks and repeats are checked on every figure as it's made, and one

@@ -1,4 +1,5 @@
-// Decides which way up a silhouette goes on its card. It only affects looks, so it may use floats.
+// Decides whether a silhouette fits on its card, and which way up. No rule of a figure depends on
+// that, so it may use floats. But a change to what fits changes the cards of every series.
 import ./outline { Outline }
 import ./plane { Direction, Point }
 
