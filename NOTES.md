@@ -1,21 +1,9 @@
 # Notes
 
 ## Open questions about the spec
-- **Which figures are "earlier ones"?** Here, those with lower numbers in the same series. Two series
-  often overlap: about one pair in four shares a figure within twelve cards, and series 1's card 7
-  is series 2's card 19. The program could read the folder and drop what's there, but then a series
-  wouldn't always have the same cards. Nor does it know the cards that the library already has.
-- **How big are the library's own sets?** The page grows with `--size`, and above about 82 mm it's too
-  big for A4 with 10 mm margins. The program doesn't warn of that, and a browser shrinks the page to
-  fit. It could warn, or split a card across sheets.
-- **What counts as exposed?** An edge does if no other piece lies along any part of it. A corner does
-  if the outline turns there by the piece's own angle, along the piece's own two edges.
 - **A silhouette may have several solutions.** It's rated by the one in its key, so series 1's card 87
   is hard, while the same shape is expert as series 2's card 52. Rating it by its easiest solution
   would take a solver, and would change every series.
-- **Must "edge to edge" join whole edges?** Here it needn't, as on traditional cards. On about one card
-  in eleven, such as series 1's card 11, some pieces are joined to the rest at neither the ends nor
-  the middles of two edges. Dropping those would change every series.
 
 ## Rules that must always hold
 1. Every figure uses all seven pieces, each once.
@@ -25,8 +13,14 @@
 5. I'm never dealt a figure that's just an earlier one turned or flipped over.
 6. The pieces that I cut out cover the silhouette exactly, in the way that its key shows.
 7. The more edges and corners a figure gives away, the easier its grade.
+8. A card's series and number always mean the same silhouette, under the same file name and in the
+   same place on the page, since cards have been printed already.
 
 ## Other rules
+- The "earlier" figures are those with lower numbers in the same series. Two series may share a figure.
+- An edge is exposed if no other piece lies along any part of it. A corner is exposed if the outline
+  turns there by the piece's own angle, along the piece's own two edges.
+- A join along part of an edge is fine, wherever on the edge it lies.
 - A piece is laid against another so that two edges meet at their ends or at their middles. The
   search may then move the other piece, and any stretch of edge that's still shared counts as a join.
 - A figure is dropped if it has a hole, or if two sides that aren't neighbors come within about a
@@ -36,6 +30,9 @@
 - The grades take turns, from easy to expert. `--grade` keeps the series' own card numbers.
 - Cards 1, 4, 7 and so on try to be symmetric, and settle for any figure if they can't.
 - A symmetric figure stands upright if it fits that way. Any other stands on its widest footing.
+- If a page is wider than 190 mm or taller than 277 mm, the run warns once on standard error, before it
+  saves anything. The warning gives the size that the files state, rounded up to whole millimeters. It
+  changes nothing else, even if it can't be written.
 - Saving replaces files of the same name, and leaves the rest of the folder alone.
 - A run stops at the first file that can't be saved. A key is saved before its card, and a card is
   listed only once both are saved.
