@@ -22,7 +22,9 @@ have, give the side of its square as `--size`. Any size but the usual 80 mm goes
 `card-2-001-60mm.svg`, so one folder can hold several.
 
 A page is 2.3 times the size across, and 3 times down, so up to about 82 mm it fits A4 or Letter.
-Above that, use larger paper, since a browser shrinks the page to fit, and the pieces then won't match.
+Above that, a browser would shrink the page to fit, and the pieces wouldn't match. So the run warns:
+
+    tangram: each page is 230 by 301 mm, too large for A4; print at actual size on larger paper
 
 A series always has the same cards, and never repeats a figure, even turned or flipped. Two series
 often share figures, so carry on with `--first` when the regulars want more. That deals the earlier
@@ -75,6 +77,7 @@ tested. So are these:
 - A run that's stopped by a failed save or a power cut leaves each card, key and set whole, and no
   card without its key. One whose series runs out says so, and keeps the earlier cards. That's tried
   with one search for each card, in place of 500.
+- A run warns just when its pages are too large for A4.
 - Two runs never save different pages under one name.
 
 test/deck.py rechecks the geometry and the grades from the saved SVG files alone, on 160 cards of

@@ -54,11 +54,22 @@ fn pieces_art(tiles: [Tile], stance: Pose) -> Html {
 
 data Captions { title: Text, label: Text, note: Text }
 
-fn page(captions: Captions, art: Html, size: Millimeters) -> Text {
+// In millimeters.
+pub data PageSize { width: F64, height: F64 }
+
+pub fn page_size(size: Millimeters) -> PageSize {
   millimeters = F64(size) / (pieces.square_side.to_float() * scale)
+  PageSize { width: page_width * millimeters, height: page_height * millimeters }
+}
+
+// A4 is 210 by 297 mm, and this leaves a margin of 10 mm all round.
+pub fn PageSize.fits_a4(self) -> Bool { @width <= 190.0 and @height <= 277.0 }
+
+fn page(captions: Captions, art: Html, size: Millimeters) -> Text {
+  paper = page_size(size)
   svg: Html = """
     <svg xmlns="http://www.w3.org/2000/svg" viewBox="-130 -170 {page_width} {page_height}"
-      width="{decimal(page_width * millimeters)}mm" height="{decimal(page_height * millimeters)}mm"
+      width="{decimal(paper.width)}mm" height="{decimal(paper.height)}mm"
       font-family="Georgia, serif" fill="{ink}">
     <title>{captions.title}</title>
     <rect x="-128" y="-168" width="256" height="336" rx="8" fill="white" stroke="{ink}" stroke-width="0.6"/>

@@ -108,9 +108,23 @@ fn make_cards(options: Options, attempts: Size) {
   }
 }
 
+// A page states its size to the hundredth, so this starts from that. It may be too large for an
+// Int.
+fn rounded_up(millimeters: F64) -> Text { millimeters.round_to(2).ceil().to_fixed(0) }
+
+// A browser shrinks a page to fit its paper, and the pieces then no longer match the card.
+fn warn_if_too_large(page: drawing.PageSize) {
+  if page.fits_a4() { return }
+  io.print_error(
+    "tangram: each page is {rounded_up(page.width)} by {rounded_up(page.height)} mm, "
+      + "too large for A4; print at actual size on larger paper"
+  )
+}
+
 // `attempts` is how many searches a card gets before its series ends.
 fn run(attempts: Size) -> u8 {
   options = cli.read<Options>("tangram") catch e { return cli.report(e) }
+  warn_if_too_large(drawing.page_size(options.size))
   make_cards(options, attempts) catch e {
     return match e {
       io.Error(reason) => io.report(1, "tangram: {reason}")

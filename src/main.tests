@@ -25,11 +25,16 @@ fn listed_cards(arguments: Str) -> List<Text> {
   outcome.stdout.lines().map(line => "{line.cut(' ').0}")
 }
 
+fn warning(page: Str) -> Text {
+  "tangram: each page is {page} mm, too large for A4; print at actual size on larger paper\n"
+}
+
 test "it saves each card with its key, and a set, and lists the cards" with scenarios {
   with_tool(() => {
     listing = "card-5-001-100mm.svg  easy    exposed edges 11, corners  5\n"
       + "card-5-002-100mm.svg  medium  exposed edges  9, corners  4\n"
-    expect run_command("new/deck -n 2 --series 5 --size 100") == CommandResult { stdout: listing }
+    expect run_command("new/deck -n 2 --series 5 --size 100")
+      == CommandResult { stdout: listing, stderr: warning("230 by 301") }
 
     var deck = Series(5)
     for name in ["5-001-100mm", "5-002-100mm"] {
@@ -69,6 +74,30 @@ test "a folder that can't be made is reported" with scenarios {
     expect run_command("taken")
       == CommandResult { exit_code: 1, stderr: "tangram: \"taken\": it isn't a folder\n" }
     expect saved("taken") == "a file"
+  })
+}
+
+test "a page that's too large for A4 gets one warning, in whole millimeters" with scenarios {
+  with_tool(() => {
+    for (size, stderr) in [
+      (1, ""),
+      (82, ""),
+      (83, warning("191 by 250")),
+      (84, warning("194 by 253")),   // This is 193.04 by 252.44.
+      (104, warning("239 by 313")),  // The files say 239 by 312.54.
+    ] {
+      outcome = run_command("deck --series 2 -n 2 --size {size}")
+      expect (outcome.exit_code, outcome.stdout.lines().size, outcome.stderr) == (0, 2, stderr)
+    }
+  })
+}
+
+test "the warning comes before anything is saved" with scenarios {
+  with_tool(() => {
+    expect run_command("taken --size 100") == CommandResult {
+      exit_code: 1,
+      stderr: warning("230 by 301") + "tangram: \"taken\": it isn't a folder\n",
+    }
   })
 }
 

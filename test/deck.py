@@ -149,6 +149,16 @@ def check_page(path, size):
     assert f" {size} mm. " in captions(path)[-1], f"{path}: it names the wrong size"
 
 
+def warning_for(path):
+    """What a run that saved this page should have said about its size."""
+    page = xml.parse(path).getroot()
+    width, height = (math.ceil(float(page.get(name).removesuffix("mm"))) for name in ("width", "height"))
+    if width <= 190 and height <= 277:
+        return ""
+    return (f"tangram: each page is {width} by {height} mm, too large for A4; "
+            "print at actual size on larger paper\n")
+
+
 def check_nothing_else_shows(card):
     """A puzzle side has its frame, its captions and one plain shape."""
     page = xml.parse(card).getroot()
@@ -207,7 +217,9 @@ def check_rating(line, card, key):
 def check_deck(folder, series, numbers, size=80, options=""):
     """Makes a deck that should have the cards with these numbers, and returns their silhouettes."""
     command = [os.environ["PROGRAM"], folder, "-n", str(len(numbers)), *options.split()]
-    listing = subprocess.check_output(command, text=True).splitlines()
+    run = subprocess.run(command, text=True, capture_output=True)
+    assert run.returncode == 0, run.stderr
+    listing = run.stdout.splitlines()
     suffix = "" if size == 80 else f"-{size}mm"
     cards = [f"{folder}/card-{series}-{number:03}{suffix}.svg" for number in numbers]
     keys = [f"{folder}/key-{series}-{number:03}{suffix}.svg" for number in numbers]
@@ -217,6 +229,7 @@ def check_deck(folder, series, numbers, size=80, options=""):
 
     for path in saved:
         check_page(path, size)
+        assert run.stderr == warning_for(path), f"{path}: wrong warning: {run.stderr}"
     assert len(polygons(cut_out)) == 7
 
     silhouettes = {}
