@@ -5,7 +5,7 @@ import ./assemble { Snugness }
 import ./figure { Cluster, Figure }
 import ./outline { Outline }
 import ./pose { Pose }
-import ./rating { Exposure, Grade }
+import ./rating { Exposure }
 import ./surd { Surd }
 
 pub type Puzzle {
@@ -32,23 +32,23 @@ pub fn Puzzle.of(take figure: Figure) -> Puzzle? {
 
 pub type Style = free | symmetric
 
-// What one search aims for. Without a number of sides to aim at, most searches would end on the
+// How closely a search packs the pieces, and how many clues it wants them to show as they're laid.
+// These aren't the grades. A change to any number here changes the cards of every series.
+pub table Aim | snugness: Snugness | fewest_sides: Int | fewest_clues: Int | most_clues: Int {
+  sprawling   | 2                  | 11                | 16                | 46
+  loose       | 3                  | 9                 | 13                | 15
+  snug        | 5                  | 8                 | 10                | 12
+  compact     | 8                  | 7                 | 0                 | 9
+}
+
+// How many clues a figure would have to gain or lose to meet this aim.
+fn Aim.clues_off(self, seen: Exposure) -> Int {
+  max(0, max(@fewest_clues - seen.clues(), seen.clues() - @most_clues))
+}
+
+// What one search looks for. Without a number of sides to aim at, most searches would end on the
 // same few plain shapes.
-data Brief { grade: Grade, style: Style, sides: Int }
-
-table snugness(grade: Grade) -> Snugness {
-  :easy   => 2
-  :medium => 3
-  :hard   => 5
-  :expert => 8
-}
-
-table fewest_sides(grade: Grade) -> Int {
-  :easy   => 11
-  :medium => 9
-  :hard   => 8
-  :expert => 7
-}
+data Brief { aim: Aim, style: Style, sides: Int }
 
 // A side that's shorter than this looks like a slip, and not like a feature.
 const shortest_tidy_side = Surd { roots: 2 }
@@ -60,10 +60,10 @@ fn flaws(puzzle: Puzzle, brief: Brief) -> Int {
   misshapen = match brief.style {
     :free => (sides.size - brief.sides).abs()
     // Symmetry is rare enough that any number of sides will do, if it isn't too plain.
-    :symmetric => pose.asymmetry(puzzle.silhouette) + max(0, fewest_sides(brief.grade) - sides.size)
+    :symmetric => pose.asymmetry(puzzle.silhouette) + max(0, brief.aim.fewest_sides - sides.size)
   }
 
-  2 * brief.grade.clues_off(puzzle.exposure) + nicks + misshapen
+  2 * brief.aim.clues_off(puzzle.exposure) + nicks + misshapen
 }
 
 // The square and the twelve other convex tangrams are on every set of cards, and have at most six
@@ -71,20 +71,20 @@ fn flaws(puzzle: Puzzle, brief: Brief) -> Int {
 const most_sides_of_a_classic = 6
 
 fn is_worth_a_card(puzzle: Puzzle, brief: Brief) -> Bool {
-  puzzle.exposure.grade() == brief.grade
+  brief.aim.clues_off(puzzle.exposure) == 0
     and puzzle.silhouette.sides.size > most_sides_of_a_classic
     and (brief.style == :free or pose.asymmetry(puzzle.silhouette) == 0)
 }
 
 // Lifts up to three pieces, and any that only they held on, and lays them all again.
-fn rearranged(figure: Figure, grade: Grade, edit rng: Rng) -> Figure {
+fn rearranged(figure: Figure, aim: Aim, edit rng: Rng) -> Figure {
   kept = rng.sample(figure.tiles, 4 + rng.below(3))
-  assemble.complete(Cluster.gather(kept), snugness(grade), edit rng)
+  assemble.complete(Cluster.gather(kept), aim.snugness, edit rng)
 }
 
-fn first_draft(grade: Grade, edit rng: Rng) -> Puzzle {
+fn first_draft(aim: Aim, edit rng: Rng) -> Puzzle {
   loop {
-    if Puzzle.of(assemble.complete(Cluster(), snugness(grade), edit rng)) is some(draft) {
+    if Puzzle.of(assemble.complete(Cluster(), aim.snugness, edit rng)) is some(draft) {
       return draft
     }
   }
@@ -92,16 +92,19 @@ fn first_draft(grade: Grade, edit rng: Rng) -> Puzzle {
 
 const rearrangements = 1500
 
-// Returns none if the search ends on a puzzle that isn't of this grade and style.
-pub fn search(grade: Grade, style: Style, edit rng: Rng) -> Puzzle? {
-  claim if result is some(puzzle) { puzzle.exposure.grade() == grade }
+// Returns none if the search ends on a puzzle that doesn't meet this aim and style.
+pub fn search(aim: Aim, style: Style, edit rng: Rng) -> Puzzle? {
+  claim if result is some(puzzle) {
+    aim.fewest_clues <= puzzle.exposure.clues() <= aim.most_clues
+  }
+
   claim if result is some(puzzle) { puzzle.silhouette.sides.size >= 7 }
 
-  brief = Brief { grade, style, sides: fewest_sides(grade) + rng.below(5) }
-  var current = first_draft(grade, edit rng), current_flaws = flaws(current, brief)
+  brief = Brief { aim, style, sides: aim.fewest_sides + rng.below(5) }
+  var current = first_draft(aim, edit rng), current_flaws = flaws(current, brief)
   for _ in 0..rearrangements {
     if current_flaws == 0 { break }
-    draft = Puzzle.of(rearranged(current.figure, grade, edit rng)) else continue
+    draft = Puzzle.of(rearranged(current.figure, aim, edit rng)) else continue
     draft_flaws = flaws(draft, brief)
 
     // Taking ties, and now and then a step back, lets the search wander out of a dead end.

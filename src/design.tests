@@ -1,24 +1,25 @@
 import ./model
 import ./samples
 
-fn found(grade: Grade, style: Style) -> Puzzle {
+fn found(aim: Aim, style: Style) -> Puzzle {
   var rng = random.new(1)
   for _ in 0..20 {
-    if search(grade, style, edit rng) is some(puzzle) { return puzzle }
+    if search(aim, style, edit rng) is some(puzzle) { return puzzle }
   }
 
   panic("twenty searches found nothing")
 }
 
-test "every grade can be found, and is more than a convex classic" {
-  grade = each(Grade.all)
-  puzzle = found(grade, :free)
-  expect rating.exposure(puzzle.figure, puzzle.silhouette).grade() == grade
+test "every aim can be met, by more than a convex classic" {
+  (aim, fewest, most) =
+    each((Aim.sprawling, 16, 46), (Aim.loose, 13, 15), (Aim.snug, 10, 12), (Aim.compact, 0, 9))
+  puzzle = found(aim, :free)
+  expect fewest <= rating.exposure(puzzle.figure, puzzle.silhouette).clues() <= most
   expect puzzle.silhouette.sides.size >= 7
 }
 
 test "a symmetric puzzle looks the same in a mirror beside its card" {
-  puzzle = found(:hard, :symmetric)
+  puzzle = found(:snug, :symmetric)
   polygon = puzzle.silhouette.corners()
     .map(corner => puzzle.pose.place(corner))
     .map(spot => model.Spot { x: spot.x, y: spot.y })
@@ -29,5 +30,5 @@ test "a symmetric puzzle looks the same in a mirror beside its card" {
 
 test "the square that the pieces come in isn't worth a card" {
   square = Puzzle.of(samples.square()) else panic("the square has an outline")
-  expect not is_worth_a_card(square, Brief { grade: :expert, style: :symmetric, sides: 4 })
+  expect not is_worth_a_card(square, Brief { aim: :compact, style: :symmetric, sides: 4 })
 }

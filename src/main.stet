@@ -130,7 +130,7 @@ fn run(attempts: Size) -> u8 {
       io.Error(reason) => io.report(1, "tangram: {reason}")
       RanOut(end) => io.report(
         1,
-        "tangram: found no new {end.grade.name} figure for card {end.number}, so this series ends there",
+        "tangram: found no new figure for card {end.number}, so this series ends there",
       )
     }
   }

@@ -246,7 +246,7 @@ fn main_with_one_attempt() -> u8 { run(attempts: 1) }
 
 test "a series that runs out says where, and keeps the cards before that" with scenarios {
   scenarios.run(main_with_one_attempt, autostart: false, () => {
-    ended = "tangram: found no new expert figure for card 4, so this series ends there\n"
+    ended = "tangram: found no new figure for card 4, so this series ends there\n"
     whole = run_command("whole --series 2 -n 3")
     expect whole.exit_code == 0 and whole.stdout.lines().size == 3
     expect run_command("short --series 2 -n 5")

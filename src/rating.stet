@@ -41,15 +41,10 @@ pub table Grade | title: Str | fewest_clues: Int | most_clues: Int {
 }
 
 pub fn Exposure.grade(self) -> Grade {
-  claim if @clues() <= 2 * edge_count { result.clues_off(self) == 0 }
+  claim if @clues() <= 2 * edge_count { result.fewest_clues <= @clues() <= result.most_clues }
 
   Grade.all.first_where(grade => @clues() >= grade.fewest_clues)
     else panic("a count isn't negative")
-}
-
-// How many clues a figure would have to gain or lose to get this grade.
-pub fn Grade.clues_off(self, seen: Exposure) -> Int {
-  max(0, max(@fewest_clues - seen.clues(), seen.clues() - @most_clues))
 }
 
 pub proof fn giving_more_away_is_never_harder(less: Exposure, more: Exposure) {

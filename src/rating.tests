@@ -20,7 +20,8 @@ table grade_for(clues: Size) -> Grade {
 test "each count of clues has one grade" {
   seen = Exposure { edges: each(0..=23), corners: each(0, 5, 23) }
   expect seen.grade() == grade_for(seen.edges + seen.corners)
-  expect Grade.all.filter(grade => grade.clues_off(seen) == 0) == [seen.grade()]
+  expect Grade.all.filter(grade => grade.fewest_clues <= seen.clues() <= grade.most_clues)
+    == [seen.grade()]
 }
 
 // Probes just outside a piece's edge, this far along it.

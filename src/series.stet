@@ -1,17 +1,16 @@
 // The numbered cards that one seed gives. Card n is the same however many cards are asked for.
 import random { Rng }
-import ./design { Puzzle, Style }
+import ./design { Aim, Puzzle, Style }
 import ./likeness { Profile }
 import ./motion
 import ./outline { Outline }
-import ./rating { Grade }
 
 pub type Number = Int where it >= 1
 
 pub data Card { seed: Int, number: Number, puzzle: Puzzle }
 
-// No figure of this grade was found that's unlike all of the earlier ones.
-pub data RanOut { number: Number, grade: Grade }
+// No figure was found that's unlike all of the earlier ones.
+pub data RanOut { number: Number }
 
 // `silhouettes` has the outline of each card so far, and `dealt` has their profiles.
 pub type Series { seed: Int, rng: Rng, dealt: List<Profile>, silhouettes: ProofOnly<List<Outline>> }
@@ -31,10 +30,10 @@ pub fn Series.new(seed: Int) -> Series {
   Series { seed, rng: random.new(seed), dealt: [], silhouettes: proof_only([]) }
 }
 
-// The grades take turns, so that any run of cards is an even mix.
-fn grade_of(number: Number) -> Grade { Grade.all[(number - 1) % Grade.all.size] }
+// The aims take turns, so that any run of cards is a mix of easy and hard.
+fn aim_of(number: Number) -> Aim { Aim.all[(number - 1) % Aim.all.size] }
 
-// Symmetric figures are few, and an expert's are fewest, so a card soon settles for a free one.
+// Symmetric figures are few, and compact ones are fewest, so a card soon settles for a free one.
 const symmetric_attempts = 4
 pub const usual_attempts = 500
 
@@ -53,9 +52,8 @@ pub fn Series.deal(edit self, attempts: Size = usual_attempts) -> Card {
   claim if fails { @dealt == old @dealt and @silhouettes == old @silhouettes }
 
   number = @dealt.size + 1
-  grade = grade_of(number)
   for attempt in 0..attempts {
-    puzzle = design.search(grade, style_of(number, attempt), edit @rng) else continue
+    puzzle = design.search(aim_of(number), style_of(number, attempt), edit @rng) else continue
     profile = Profile(puzzle.silhouette)
     if @dealt.any(earlier => earlier.is_like(profile)) { continue }
     prove every at in 0..@dealt.size {
@@ -69,5 +67,5 @@ pub fn Series.deal(edit self, attempts: Size = usual_attempts) -> Card {
     return Card { seed: @seed, number, puzzle }
   }
 
-  fail RanOut { number, grade }
+  fail RanOut { number }
 }

@@ -31,7 +31,7 @@ test "cards 1, 4, 7 and so on try to be symmetric, and then settle for any figur
 }
 
 test "a search that comes up with an earlier figure is dropped" {
-  // Card 13 has the same grade and style as card 1, so the same random numbers find it again.
+  // Card 13 has the same aim and style as card 1, so the same random numbers find it again.
   var series = Series(7)
   first = series.deal()
   for _ in 2..=12 { _ = series.deal() }
@@ -41,5 +41,5 @@ test "a search that comes up with an earlier figure is dropped" {
 
 test "a series that finds nothing says which card it couldn't make" {
   var series = Series(1)
-  expect series.deal(attempts: 0) fails RanOut { number: 1, grade: :easy }
+  expect series.deal(attempts: 0) fails RanOut { number: 1 }
 }

@@ -248,10 +248,10 @@ def check_no_repeats(silhouettes):
         assert not is_congruent(one, other), f"{later}: it repeats {earlier}"
 
 
-def check_series_is_unchanged(silhouettes):
+def check_series_is_unchanged(silhouettes, printed):
     """If a new version dealt other cards, --first could repeat those that are printed already."""
     digest = hashlib.sha256(repr(list(silhouettes.values())[:120]).encode()).hexdigest()
-    assert digest.startswith("87b29de46759a94f"), "series 1 no longer has the same cards"
+    assert digest.startswith(printed), "a series no longer has the same cards"
 
 
 def main():
@@ -259,13 +259,13 @@ def main():
     assert count >= 120
     silhouettes = check_deck("deck", 1, range(1, count + 1))
     check_no_repeats(silhouettes)
-    check_series_is_unchanged(silhouettes)
+    check_series_is_unchanged(silhouettes, "87b29de46759a94f")
 
     # A series that's carried on in a later run, at another size.
-    check_no_repeats(
-        check_deck("small", 0, range(1, 17), 20, "--series 0 --size 20")
-        | check_deck("large", 0, range(17, 33), 1000, "--series 0 --size 1000 --first 17")
-    )
+    silhouettes = check_deck("small", 0, range(1, 17), 20, "--series 0 --size 20")
+    silhouettes |= check_deck("large", 0, range(17, 33), 1000, "--series 0 --size 1000 --first 17")
+    check_no_repeats(silhouettes)
+    check_series_is_unchanged(silhouettes, "98253e3ace66ee7f")
 
     last = 2**63 - 1
     options = f"--series {last} --grade expert --first 5"
