@@ -70,7 +70,7 @@ pub spec fn traces(lines: [Edge], piece_edges: [Edge]) -> Bool {
 }
 
 // What's left of the edge when its seams are taken out.
-fn open_parts(edge: Edge, piece_edges: [Edge]) -> List<Edge> {
+pub fn open_parts(edge: Edge, piece_edges: [Edge]) -> List<Edge> {
   claim every part in result { is_open(part, piece_edges) }
   claim every part in result { is_part_of(part, edge) }
   claim is_left_of(result, edge, piece_edges)

@@ -106,6 +106,15 @@ pub fn Tile.is_clear_of(self, other: Tile) -> Bool {
   Direction.all.any(direction => @lies_behind(other, direction))
 }
 
+// Whether the edge runs through the inside of the tile. If it doesn't, a straight line runs
+// between.
+pub fn Tile.is_cut_by(self, edge: Edge) -> Bool {
+  not Direction.all.any(direction => {
+    nearest = min(edge.from.along(direction), edge.to.along(direction))
+    @edges.all(mine => mine.from.along(direction) <= nearest)
+  })
+}
+
 // Whether the two lie against each other along a stretch of edge.
 pub fn Tile.is_joined_to(self, other: Tile) -> Bool {
   @edges.any(mine => other.edges.any(theirs => mine.seam_with(theirs) is not none))

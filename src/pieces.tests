@@ -38,6 +38,14 @@ test "a piece isn't clear of one that it lies within, or exactly on" {
   expect not Tile(:large_a).is_clear_of(Tile(:large_b))
 }
 
+test "an edge cuts a piece only if it goes inside" {
+  tile = Tile(:large_a)
+  expect tile.is_cut_by(Edge { from: at(-1, 4), to: at(9, 4), direction: :east })
+  expect tile.is_cut_by(Edge { from: at(0, 0), to: at(1, 1), direction: :north_east })
+  expect not tile.is_cut_by(Edge { from: at(4, 4), to: at(9, 4), direction: :east })
+  expect not tile.edges.any(edge => tile.is_cut_by(edge) or tile.is_cut_by(edge.reversed()))
+}
+
 type Offset = Int where -6 <= it <= 6
 
 test "pieces that are called clear cover no spot twice" (

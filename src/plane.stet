@@ -74,6 +74,11 @@ pub fn Edge.shifted(self, offset: Point) -> Edge {
   Edge { from: @from.plus(offset), to: @to.plus(offset), direction: @direction }
 }
 
+// The same stretch, as a border of what's on its other side.
+pub fn Edge.reversed(self) -> Edge {
+  Edge { from: @to, to: @from, direction: @direction.opposite() }
+}
+
 pub fn Edge.length(self) -> Surd {
   span = @to.minus(@from)
   step = if @direction.dx == 0 { span.y.times(@direction.dy) } else { span.x.times(@direction.dx) }
