@@ -58,6 +58,16 @@ test "a card is the same however it's asked for" with scenarios {
   })
 }
 
+fn listed_rating(series: Int, number: Int) -> Text {
+  listing = run_command("deck --series {series} --first {number} -n 1").stdout
+  (listing.cut_text(".svg  ").1 else panic("no card was listed")).trim()
+}
+
+test "a silhouette that two series share gets one grade, and the same counts" with scenarios {
+  set_time_limit(120s)
+  with_tool(() => { expect listed_rating(8, 3) == listed_rating(18, 8) })
+}
+
 test "a wrong command line is refused before anything is saved" with scenarios {
   with_tool(() => {
     for options in ["-n 0", "--first 0", "--size 0", "--series -1", "--grade tricky", "extra"] {
