@@ -272,4 +272,5 @@ def main():
     check_no_repeats(check_deck("experts", last, range(8, 40, 4), 80, options))
 
 
-main()
+if __name__ == "__main__":
+    main()
