@@ -1,9 +1,7 @@
 # Notes
 
 ## Open questions about the spec
-- **A silhouette may have several solutions.** It's rated by the one in its key, so series 1's card 87
-  is hard, while the same shape is expert as series 2's card 52. Rating it by its easiest solution
-  would take a solver, and would change every series.
+None.
 
 ## Rules that must always hold
 1. Every figure uses all seven pieces, each once.
@@ -15,6 +13,8 @@
 7. The more edges and corners a figure gives away, the easier its grade.
 8. A card's series and number always mean the same silhouette, under the same file name and in the
    same place on the page, since cards have been printed already.
+9. The same silhouette, however it's turned or flipped, always gets the same grade and counts, and no
+   solution of it gives away more than its key does.
 
 ## Other rules
 - The "earlier" figures are those with lower numbers in the same series. Two series may share a figure.
@@ -27,7 +27,10 @@
   quarter of a small triangle's short edge, since that would print like a seam or a point.
 - A figure is dropped if it doesn't fit its card at full size, or has fewer than seven sides. That
   leaves out the square and the other convex classics.
-- The grades take turns, from easy to expert. `--grade` keeps the series' own card numbers.
+- A key shows the pieces as the search laid them, unless another solution is more telling. Then it
+  shows one of the most telling, and the same one on every run.
+- The search takes turns at four kinds of figure, from sprawling to compact. So the grades are mixed,
+  but don't strictly take turns. `--grade` keeps the series' own card numbers.
 - Cards 1, 4, 7 and so on try to be symmetric, and settle for any figure if they can't.
 - A symmetric figure stands upright if it fits that way. Any other stands on its widest footing.
 - If a page is wider than 190 mm or taller than 277 mm, the run warns once on standard error, before it
@@ -36,7 +39,8 @@
 - Saving replaces files of the same name, and leaves the rest of the folder alone.
 - A run stops at the first file that can't be saved. A key is saved before its card, and a card is
   listed only once both are saved.
-- If 500 searches in a row find no new figure for a card, the series ends there. The earlier cards
-  stay saved, and the exit code is 1, as it is when a file can't be saved. A wrong option gives 2.
+- If 500 searches in a row find no new figure for a card, the series ends there. The message names
+  the card's number, and no grade. The earlier cards stay saved, and the exit code is 1, as it is when
+  a file can't be saved. A wrong option gives 2.
 - If the list's reader goes away, as with `| head`, the run stops quietly with 141, and the later cards
   aren't made. If the list can't be written, the cards are still saved, and the exit code is 101.

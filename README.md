@@ -6,7 +6,7 @@ its outline gives away, and saves SVG cards, keys with the seams drawn, and a ma
 ## Running it
 `stet build` writes the program to tmp/main.
 
-    tmp/main deck                            # cards 1 to 12, three of each grade
+    tmp/main deck                            # cards 1 to 12, in a mix of grades
     tmp/main deck --first 13 -n 8            # eight more, none of which repeats the first twelve
     tmp/main experts --grade expert -n 5     # only the hardest
     tmp/main small --series 2 --size 60      # another series, for pieces that make a 60 mm square
@@ -14,7 +14,7 @@ its outline gives away, and saves SVG cards, keys with the seams drawn, and a ma
 The first of those saves `card-1-001.svg`, `key-1-001.svg` and so on, with `set-80mm.svg`, in the
 folder `deck`. It lists each card:
 
-    card-1-001.svg  easy    exposed edges 12, corners  6
+    card-1-001.svg  easy    exposed edges 12, corners  7
     card-1-002.svg  medium  exposed edges  9, corners  5
 
 Print at actual size, and the pieces cover each silhouette exactly. To use a set that you already
@@ -34,12 +34,16 @@ cards again, without saving them. A thousand take about 100 seconds, and later o
 The pieces have 23 edges and 23 corners. An edge is exposed if no other piece lies along it, and a
 corner is exposed if it's also a corner of the outline, with the same angle. Each is one clue.
 
-| Grade  | Clues      |
-|--------|------------|
-| easy   | 16 or more |
-| medium | 13 to 15   |
-| hard   | 10 to 12   |
-| expert | 9 or fewer |
+A silhouette often has several solutions, which are all the ways to cover it exactly with the seven
+pieces, either side up. It's rated by the most telling, which has the most clues, or on a tie the most
+exposed edges. That's the one that its key shows. About a quarter of the cards get each grade.
+
+| Grade  | Clues       |
+|--------|-------------|
+| easy   | 16 or more  |
+| medium | 14 or 15    |
+| hard   | 12 or 13    |
+| expert | 11 or fewer |
 
 ## What's proved, and what's tested
 Proved, in exact coordinates of the form a + b√2:

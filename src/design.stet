@@ -6,6 +6,7 @@ import ./figure { Cluster, Figure }
 import ./outline { Outline }
 import ./pose { Pose }
 import ./rating { Exposure }
+import ./solver
 import ./surd { Surd }
 
 pub type Puzzle {
@@ -28,6 +29,34 @@ pub fn Puzzle.of(take figure: Figure) -> Puzzle? {
   pose = try Pose.of(silhouette)
   exposure = rating.exposure(figure, silhouette)
   Puzzle { figure, silhouette, exposure, pose }
+}
+
+// Whether no solution that the solver finds has more clues, or as many and more edges.
+pub spec fn Puzzle.is_most_telling(self) -> Bool {
+  every solution in solver.solutions(@silhouette) {
+    seen = rating.exposure(solution, @silhouette)
+    seen.edges + seen.corners < @exposure.edges + @exposure.corners
+      or (seen.edges + seen.corners == @exposure.edges + @exposure.corners
+        and seen.edges <= @exposure.edges)
+  }
+}
+
+// The same silhouette, with the solution that gives most away.
+pub fn Puzzle.most_telling(self) -> Puzzle {
+  claim result.is_most_telling()
+  claim result.silhouette == @silhouette and identical(result.pose, @pose)
+
+  // Keys have been printed, so one is replaced only by a more telling one.
+  claim result.figure == @figure or result.exposure.tells_more_than(@exposure)
+
+  var best = self
+  for solution in solver.solutions(@silhouette) {
+    if not rating.exposure(solution, @silhouette).tells_more_than(best.exposure) { continue }
+    best = Puzzle.of(solution) else panic("a solution has an outline that fits")
+    if best.silhouette != @silhouette { panic("a solution covers its silhouette exactly") }
+  }
+
+  best
 }
 
 pub type Style = free | symmetric

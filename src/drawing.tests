@@ -2,6 +2,7 @@
 import ./design { Puzzle }
 import ./model { Spot }
 import ./samples
+import ./solver
 
 fn attribute(tag: Str, name: Str) -> Str {
   (tag.cut_text(" {name}=\"").1 else panic("no {name} in {tag}")).cut('"').0
@@ -41,7 +42,7 @@ test "the set has the seven pieces at the size that was asked for" (size: TestSi
 }
 
 test "the key's pieces match the set, and cover the card's one shape" (seed: u32, size: TestSize) {
-  card = Card { seed: 1, number: 1, puzzle: Puzzle.of(samples.random_figure(seed)) else return }
+  card = Card(1, 1, Puzzle.of(samples.random_figure(seed)) else return)
   expect has_the_seven_pieces(key(card, size), size)
 
   shapes = printed_polygons(puzzle_side(card, size))
@@ -59,15 +60,17 @@ test "the key's pieces match the set, and cover the card's one shape" (seed: u32
 }
 
 fn rectangle_card(tiles: [Tile]) -> Card {
-  Card { seed: 3, number: 9, puzzle: Puzzle.of(samples.figure_of(tiles)) else panic("it fits") }
+  Card(3, 9, Puzzle.of(samples.figure_of(tiles)) else panic("it fits"))
 }
 
-test "two figures that differ only in their seams have the same puzzle side" {
-  halves = [samples.tile_at(:large_a, 6, 0, 8), samples.tile_at(:large_b, 2, 8, 0)]
-  one = rectangle_card(samples.rectangle_tiles())
-  other = rectangle_card(halves + samples.rectangle_tiles()[2..])
-  expect puzzle_side(one, 80) == puzzle_side(other, 80)
-  expect key(one, 80) != key(other, 80)
+test "figures that differ only in their seams have the same puzzle side" {
+  rectangle = samples.outline_of(samples.figure_of(samples.rectangle_tiles()))
+  cards = solver.solutions(rectangle).map(solution => rectangle_card(solution.tiles))
+  expect cards.size == 36
+  expect Set.of(cards.map(card => puzzle_side(card, 80))).size == 1
+
+  // Eight of them tie for the most telling, and each of those stays its own key.
+  expect Set.of(cards.map(card => key(card, 80))).size == 8
 }
 
 test "a card and its key say which they are" {
@@ -75,5 +78,5 @@ test "a card and its key say which they are" {
   expect puzzle_side(card, 80).contains(">Series 3, No. 9<")
     and puzzle_side(card, 80).contains(">Hard<")
   expect key(card, 80).contains(">Series 3, No. 9<")
-  expect key(card, 80).contains("Hard: the outline shows 8 edges and 2 corners")
+  expect key(card, 80).contains("Hard: the outline shows 9 edges and 3 corners")
 }

@@ -32,7 +32,7 @@ fn warning(page: Str) -> Text {
 test "it saves each card with its key, and a set, and lists the cards" with scenarios {
   with_tool(() => {
     listing = "card-5-001-100mm.svg  easy    exposed edges 11, corners  5\n"
-      + "card-5-002-100mm.svg  medium  exposed edges  9, corners  4\n"
+      + "card-5-002-100mm.svg  medium  exposed edges  9, corners  6\n"
     expect run_command("new/deck -n 2 --series 5 --size 100")
       == CommandResult { stdout: listing, stderr: warning("230 by 301") }
 
@@ -65,7 +65,45 @@ fn listed_rating(series: Int, number: Int) -> Text {
 
 test "a silhouette that two series share gets one grade, and the same counts" with scenarios {
   set_time_limit(120s)
-  with_tool(() => { expect listed_rating(8, 3) == listed_rating(18, 8) })
+  with_tool(() => {
+    expect listed_rating(8, 3) == "expert  exposed edges  8, corners  3"
+    expect listed_rating(18, 8) == "expert  exposed edges  8, corners  3"
+  })
+}
+
+test "each card is listed with the counts of its most telling solution" with scenarios {
+  set_time_limit(120s)
+  with_tool(() => {
+    expect run_command("deck").stdout.lines() == [
+      "card-1-001.svg  easy    exposed edges 12, corners  7",
+      "card-1-002.svg  medium  exposed edges  9, corners  5",
+      "card-1-003.svg  hard    exposed edges  9, corners  4",
+      "card-1-004.svg  expert  exposed edges  7, corners  2",
+      "card-1-005.svg  easy    exposed edges 12, corners  6",
+      "card-1-006.svg  medium  exposed edges 10, corners  4",
+      "card-1-007.svg  hard    exposed edges  8, corners  4",
+      "card-1-008.svg  expert  exposed edges  8, corners  3",
+      "card-1-009.svg  easy    exposed edges 12, corners  6",
+      "card-1-010.svg  easy    exposed edges 11, corners  7",
+      "card-1-011.svg  hard    exposed edges  8, corners  5",
+      "card-1-012.svg  expert  exposed edges  8, corners  2",
+    ]
+
+    expect listed_rating(2, 5) == "easy    exposed edges 11, corners  5"
+    expect listed_rating(4, 56) == "expert  exposed edges  7, corners  3"
+  })
+}
+
+test "--grade goes by the most telling solution, whatever the card's number" with scenarios {
+  set_time_limit(120s)
+  with_tool(() => {
+    expect run_command("deck --grade expert --first 5 -n 4").stdout.lines() == [
+      "card-1-008.svg  expert  exposed edges  8, corners  3",
+      "card-1-012.svg  expert  exposed edges  8, corners  2",
+      "card-1-015.svg  expert  exposed edges  8, corners  3",
+      "card-1-016.svg  expert  exposed edges  7, corners  3",
+    ]
+  })
 }
 
 test "a wrong command line is refused before anything is saved" with scenarios {

@@ -10,6 +10,10 @@ pub data Exposure { edges: Size, corners: Size }
 
 pub fn Exposure.clues(self) -> Int { @edges + @corners }
 
+pub fn Exposure.tells_more_than(self, other: Exposure) -> Bool {
+  (@clues(), @edges) > (other.clues(), other.edges)
+}
+
 // Each edge of a polygon, with the one before it. The corner is where the second begins.
 fn corners(polygon: [Edge]) -> List<(Edge, Edge)> {
   List.filled_by(polygon.size, at => (polygon[(at + polygon.size - 1) % polygon.size], polygon[at]))
@@ -31,13 +35,12 @@ pub fn exposure(figure: Figure, silhouette: Outline) -> Exposure {
   }
 }
 
-// From easiest to hardest. The bands were set by counting the clues of many random figures, which
-// have from 8 to 22.
+// From easiest to hardest. The bands put about a quarter of a series' cards in each.
 pub table Grade | title: Str | fewest_clues: Int | most_clues: Int {
   easy          | "Easy"     | 16                | 46
-  medium        | "Medium"   | 13                | 15
-  hard          | "Hard"     | 10                | 12
-  expert        | "Expert"   | 0                 | 9
+  medium        | "Medium"   | 14                | 15
+  hard          | "Hard"     | 12                | 13
+  expert        | "Expert"   | 0                 | 11
 }
 
 pub fn Exposure.grade(self) -> Grade {

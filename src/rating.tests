@@ -11,9 +11,9 @@ expect exposure_of(samples.figure_of(samples.rectangle_tiles()))
   == Exposure { edges: 8, corners: 2 }
 
 table grade_for(clues: Size) -> Grade {
-  0..=9   => :expert
-  10..=12 => :hard
-  13..=15 => :medium
+  0..=11  => :expert
+  12..=13 => :hard
+  14..=15 => :medium
   else    => :easy
 }
 
@@ -22,6 +22,14 @@ test "each count of clues has one grade" {
   expect seen.grade() == grade_for(seen.edges + seen.corners)
   expect Grade.all.filter(grade => grade.fewest_clues <= seen.clues() <= grade.most_clues)
     == [seen.grade()]
+}
+
+test "more clues tell more, and on a tie, more edges do" {
+  usual = Exposure { edges: 8, corners: 3 }
+  expect Exposure { edges: 7, corners: 5 }.tells_more_than(usual)
+  expect Exposure { edges: 9, corners: 2 }.tells_more_than(usual)
+  expect not each(usual, Exposure { edges: 7, corners: 4 }, Exposure { edges: 10, corners: 0 })
+    .tells_more_than(usual)
 }
 
 // Probes just outside a piece's edge, this far along it.

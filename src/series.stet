@@ -7,7 +7,17 @@ import ./outline { Outline }
 
 pub type Number = Int where it >= 1
 
-pub data Card { seed: Int, number: Number, puzzle: Puzzle }
+pub type Card { pub readonly seed: Int, pub readonly number: Number, pub readonly puzzle: Puzzle }
+  // A regular sees only the outline, so a card is never rated by how its pieces happened to be
+  // laid.
+  claim @puzzle.is_most_telling()
+
+pub fn Card.new(seed: Int, number: Number, found: Puzzle) -> Card {
+  claim result.seed == seed and result.number == number
+  claim result.puzzle.silhouette == found.silhouette
+
+  Card { seed, number, puzzle: found.most_telling() }
+}
 
 // No figure was found that's unlike all of the earlier ones.
 pub data RanOut { number: Number }
@@ -64,7 +74,7 @@ pub fn Series.deal(edit self, attempts: Size = usual_attempts) -> Card {
 
     @dealt.push(profile)
     @silhouettes = proof_only(@silhouettes + [puzzle.silhouette])
-    return Card { seed: @seed, number, puzzle }
+    return Card(@seed, number, puzzle)
   }
 
   fail RanOut { number }

@@ -17,11 +17,11 @@ fn is_congruent(a: Card, b: Card) -> Bool {
   )
 }
 
-test "cards are numbered from 1, and the grades take turns" {
+test "cards are numbered from 1, and the aims take turns" {
   cards = first_cards(1, 5)
   expect cards.map(card => Int(card.number)) == [1, 2, 3, 4, 5]
-  expect cards.map(card => card.puzzle.exposure.grade().name).join(" ")
-    == "easy medium hard expert easy"
+  expect cards.map(card => aim_of(card.number).name).join(" ")
+    == "sprawling loose snug compact sprawling"
 }
 
 test "cards 1, 4, 7 and so on try to be symmetric, and then settle for any figure" {

@@ -190,7 +190,7 @@ def count_clues(silhouette, pieces):
 
 
 def grade_for(clues):
-    return "easy" if clues >= 16 else "medium" if clues >= 13 else "hard" if clues >= 10 else "expert"
+    return "easy" if clues >= 16 else "medium" if clues >= 14 else "hard" if clues >= 12 else "expert"
 
 
 def with_noun(count, noun):
@@ -206,7 +206,6 @@ def check_rating(line, card, key):
     assert line == f"{name}  {grade:6}  exposed edges {edges:2}, corners {shown:2}", f"{card}: wrongly listed"
 
     series, number = map(int, re.findall(r"\d+", name)[:2])
-    assert grade == ["easy", "medium", "hard", "expert"][(number - 1) % 4], f"{card}: it's out of turn"
     title = f"Series {series}, No. {number}"
     assert captions(card)[:2] == [title, grade.title()], f"{card}: wrong captions"
     note = (f"{grade.title()}: the outline shows {with_noun(edges, 'edge')} and "
@@ -267,9 +266,13 @@ def main():
     check_no_repeats(silhouettes)
     check_series_is_unchanged(silhouettes, "98253e3ace66ee7f")
 
+    # --grade picks out just the cards that the whole series lists with that grade.
     last = 2**63 - 1
+    whole = subprocess.check_output([os.environ["PROGRAM"], "whole", "--series", str(last), "-n", "44"], text=True)
+    experts = [number for number, line in enumerate(whole.splitlines(), 1) if number >= 5 and "expert" in line]
+    assert len(experts) == 8
     options = f"--series {last} --grade expert --first 5"
-    check_no_repeats(check_deck("experts", last, range(8, 40, 4), 80, options))
+    check_no_repeats(check_deck("experts", last, experts, 80, options))
 
 
 if __name__ == "__main__":
