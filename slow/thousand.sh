@@ -6,3 +6,4 @@ folder=$(mktemp -d)
 trap 'rm -rf "$folder"' EXIT
 cd "$folder"
 PROGRAM=${PROGRAM:-$top/tmp/main} "$top/test/deck.py" 1000
+PROGRAM=${PROGRAM:-$top/tmp/main} "$top/test/solutions.py" 500

@@ -1,4 +1,5 @@
 import ./model
+import ./plane { Turn }
 import ./samples
 
 fn found(aim: Aim, style: Style) -> Puzzle {
@@ -31,4 +32,17 @@ test "a symmetric puzzle looks the same in a mirror beside its card" {
 test "the square that the pieces come in isn't worth a card" {
   square = Puzzle.of(samples.square()) else panic("the square has an outline")
   expect not is_worth_a_card(square, Brief { aim: :compact, style: :symmetric, sides: 4 })
+}
+
+fn puzzle_of(figure: Figure) -> Puzzle { Puzzle.of(figure) else panic("a copy fits as well") }
+
+test "a silhouette gets the same counts however it's solved, turned or flipped" (
+  seed: u32,
+  turn: Turn,
+  is_flipped: Bool,
+) {
+  puzzle = Puzzle.of(samples.random_figure(seed)) else return
+  solutions = solver.solutions(puzzle.silhouette)
+  other = puzzle_of(samples.moved(solutions[seed % solutions.size], turn, is_flipped))
+  expect other.most_telling().exposure == puzzle.most_telling().exposure
 }

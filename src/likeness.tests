@@ -2,33 +2,8 @@ import random
 import ./assemble
 import ./figure { Cluster }
 import ./model
-import ./pieces { Piece, Tile }
 import ./plane { Point }
 import ./samples { at, outline_of }
-
-fn turned(point: Point) -> Point {
-  Point {
-    x: point.x.minus(point.y).times_root_two().halved(),
-    y: point.x.plus(point.y).times_root_two().halved(),
-  }
-}
-
-fn mirrored(point: Point) -> Point { Point { x: point.x.times(-1), y: point.y } }
-
-// Lays the same piece wherever `move` takes the tile's corners.
-fn relaid(tile: Tile, move: fn(Point) -> Point) -> Tile {
-  corners = tile.edges.map(edge => move(edge.from))
-  for turn in 0..8 {
-    for is_flipped in [false, true] {
-      for corner in corners {
-        candidate = Tile(tile.piece, turn, is_flipped).shifted(corner)
-        if candidate.edges.all(edge => corners.has(edge.from)) { return candidate }
-      }
-    }
-  }
-
-  panic("a piece can be laid any way round")
-}
 
 test "a figure is recognized however it's moved, turned and flipped" (
   seed: u32,
@@ -36,10 +11,8 @@ test "a figure is recognized however it's moved, turned and flipped" (
   is_flipped: Bool,
 ) {
   figure = samples.random_figure(seed)
-  var tiles = figure.tiles.map(tile => tile.shifted(at(6, -10)))
-  if is_flipped { tiles = tiles.map(tile => relaid(tile, mirrored)) }
-  for _ in 0..turn { tiles = tiles.map(tile => relaid(tile, turned)) }
-  (before, after) = (Profile(outline_of(figure)), Profile(outline_of(samples.figure_of(tiles))))
+  (before, after) =
+    (Profile(outline_of(figure)), Profile(outline_of(samples.moved(figure, turn, is_flipped))))
   expect before.is_like(after) and after.is_like(before)
 }
 

@@ -46,3 +46,35 @@ pub fn random_figure(seed: u32) -> Figure {
     if Outline.of(figure) is not none { return figure }
   }
 }
+
+fn turned(point: Point) -> Point {
+  Point {
+    x: point.x.minus(point.y).times_root_two().halved(),
+    y: point.x.plus(point.y).times_root_two().halved(),
+  }
+}
+
+fn mirrored(point: Point) -> Point { Point { x: point.x.times(-1), y: point.y } }
+
+// Lays the same piece wherever `move` takes the tile's corners.
+fn relaid(tile: Tile, move: fn(Point) -> Point) -> Tile {
+  corners = tile.edges.map(edge => move(edge.from))
+  for turn in 0..8 {
+    for is_flipped in [false, true] {
+      for corner in corners {
+        candidate = Tile(tile.piece, turn, is_flipped).shifted(corner)
+        if candidate.edges.all(edge => corners.has(edge.from)) { return candidate }
+      }
+    }
+  }
+
+  panic("a piece can be laid any way round")
+}
+
+// The same figure in another place, turned and perhaps flipped over.
+pub fn moved(figure: Figure, turn: Turn, is_flipped: Bool) -> Figure {
+  var tiles = figure.tiles.map(tile => tile.shifted(at(6, -10)))
+  if is_flipped { tiles = tiles.map(tile => relaid(tile, mirrored)) }
+  for _ in 0..turn { tiles = tiles.map(tile => relaid(tile, turned)) }
+  figure_of(tiles)
+}
