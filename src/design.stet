@@ -31,14 +31,17 @@ pub fn Puzzle.of(take figure: Figure) -> Puzzle? {
   Puzzle { figure, silhouette, exposure, pose }
 }
 
-// Whether no solution that the solver finds has more clues, or as many and more edges.
-pub spec fn Puzzle.is_most_telling(self) -> Bool {
-  every solution in solver.solutions(@silhouette) {
+// Whether none of the solutions has more clues than the puzzle, or as many and more edges.
+spec fn Puzzle.tells_as_much_as(self, solutions: [Figure]) -> Bool {
+  every solution in solutions {
     seen = rating.exposure(solution, @silhouette)
-    seen.edges + seen.corners < @exposure.edges + @exposure.corners
-      or (seen.edges + seen.corners == @exposure.edges + @exposure.corners
-        and seen.edges <= @exposure.edges)
+    lead = @exposure.edges + @exposure.corners - seen.edges - seen.corners
+    lead > 0 or (lead == 0 and @exposure.edges >= seen.edges)
   }
+}
+
+pub spec fn Puzzle.is_most_telling(self) -> Bool {
+  @tells_as_much_as(solver.solutions(@silhouette))
 }
 
 // The same silhouette, with the solution that gives most away.
@@ -47,10 +50,14 @@ pub fn Puzzle.most_telling(self) -> Puzzle {
   claim result.silhouette == @silhouette and identical(result.pose, @pose)
 
   // Keys have been printed, so one is replaced only by a more telling one.
-  claim result.figure == @figure or result.exposure.tells_more_than(@exposure)
+  claim if @is_most_telling() { result.figure == @figure }
 
   var best = self
-  for solution in solver.solutions(@silhouette) {
+  solutions = solver.solutions(@silhouette)
+  for at, solution in solutions {
+    invariant best.silhouette == @silhouette and best.tells_as_much_as(solutions[..at])
+    invariant if @tells_as_much_as(solutions) { identical(best, self) }
+
     if not rating.exposure(solution, @silhouette).tells_more_than(best.exposure) { continue }
     best = Puzzle.of(solution) else panic("a solution has an outline that fits")
     if best.silhouette != @silhouette { panic("a solution covers its silhouette exactly") }

@@ -14,7 +14,8 @@ pub type Card { pub readonly seed: Int, pub readonly number: Number, pub readonl
 
 pub fn Card.new(seed: Int, number: Number, found: Puzzle) -> Card {
   claim result.seed == seed and result.number == number
-  claim result.puzzle.silhouette == found.silhouette
+  claim result.puzzle.silhouette == found.silhouette and identical(result.puzzle.pose, found.pose)
+  claim if found.is_most_telling() { result.puzzle.figure == found.figure }
 
   Card { seed, number, puzzle: found.most_telling() }
 }
