@@ -60,6 +60,9 @@ Proved, in exact coordinates of the form a + b√2:
   any multiple of 45 degrees. Only such copies are taken for repeats.
 - **The grades.** A puzzle's silhouette, counts and pose are worked out from its own figure, and a
   figure with more clues never gets a harder grade. Counting the clues is only tested.
+- **The keys.** No solution that the solver finds is more telling than a card's key. If none is more
+  telling than the figure that the search laid, that's the key. A key that replaces it is checked, on
+  every card, to have just the same outline. That the solver finds every solution is only tested.
 - **A run.** Each card that it saves was dealt by the series that was asked for, has the grade that
   was asked for, and doesn't come before `--first`. They're saved in order, and none twice. A card's
   key is saved first, then its puzzle side, and only then is it listed. If the run succeeds, no save
@@ -77,7 +80,10 @@ tested. So are these:
 - The card, the key and the set match in size and print at the size that's asked for, each figure
   fits inside its border, and the puzzle side has nothing but the one shape and its captions.
 - The grades and counts, as listed and as printed, are those of the pieces in the key.
-- The search finds figures of every grade, and series 1 keeps its first 120 cards.
+- The solver finds any figure from its outline, wherever along their edges the pieces meet. So a
+  silhouette gets the same grade and counts however it's laid, turned or flipped.
+- The search finds figures of every grade. Series 1 keeps its first 120 silhouettes, and series 0 its
+  first 32, each in its place on the page.
 - A run that's stopped by a failed save or a power cut leaves each card, key and set whole, and no
   card without its key. One whose series runs out says so, and keeps the earlier cards. That's tried
   with one search for each card, in place of 500.
@@ -85,4 +91,5 @@ tested. So are these:
 - Two runs never save different pages under one name.
 
 test/deck.py rechecks the geometry and the grades from the saved SVG files alone, on 160 cards of
-three series. slow/thousand.sh does that with a thousand cards of series 1, in about three minutes.
+three series. test/solutions.py solves 60 saved cards with a solver of its own, and checks that each
+key is the most telling. slow/thousand.sh runs each on a thousand cards, in about ten minutes.
