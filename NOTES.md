@@ -15,6 +15,10 @@ None.
    same place on the page, since cards have been printed already.
 9. The same silhouette, however it's turned or flipped, always gets the same grade and counts, and no
    solution of it gives away more than its key does.
+10. I'm never dealt a figure that's on my shelf, however it's turned, flipped or scaled.
+11. Every card listed as saved is on the shelf, and no failed save or power cut loses or damages a
+    line there.
+12. A series and number give the same card and key, with or without a shelf.
 
 ## Other rules
 - The "earlier" figures are those with lower numbers in the same series. Two series may share a figure.
@@ -37,10 +41,22 @@ None.
   saves anything. The warning gives the size that the files state, rounded up to whole millimeters. It
   changes nothing else, even if it can't be written.
 - Saving replaces files of the same name, and leaves the rest of the folder alone.
-- A run stops at the first file that can't be saved. A key is saved before its card, and a card is
-  listed only once both are saved.
+- A run stops at the first file that can't be saved, and that includes the shelf. A key is saved before
+  its card. The card's line then goes on the shelf, if there is one, and only then is the card listed.
 - If 500 searches in a row find no new figure for a card, the series ends there. The message names
   the card's number, and no grade. The earlier cards stay saved, and the exit code is 1, as it is when
-  a file can't be saved. A wrong option gives 2.
+  a file can't be saved. A wrong option gives 2, and so does a shelf that's refused.
 - If the list's reader goes away, as with `| head`, the run stops quietly with 141, and the later cards
   aren't made. If the list can't be written, the cards are still saved, and the exit code is 101.
+- A shelf is read once, before the warning about A4 and before the folder is made.
+- A length on the shelf is digits with at most one decimal point, so `.5` is one and `1e3` isn't. It
+  may have any number of digits. A walk that's off by exactly 2%, or a share by exactly 0.02, is within
+  the limit. A comma at the end of a walk makes a bad line.
+- On the shelf, a tab counts as a space, and a run of spaces as one, even inside a name. A comment may
+  be indented. Bytes that aren't UTF-8 are fine in a name or a comment, and are listed as U+FFFD.
+- A card is skipped if it pairs with the line of an earlier card of its own series, even from the same
+  run. A card that `--first` or `--grade` leaves out is never listed as skipped, or put on the shelf.
+- An added line ends in a line feed, whatever the other lines end in. It goes after what the file holds
+  by then, so an edit that was saved during the run stays. A shelf that has gone missing isn't made again.
+- The shelf is replaced whole for each card, so its folder has to be writable too. A symbolic link to
+  it is followed.
