@@ -1,0 +1,106 @@
+// A walk around a silhouette, as measured by ruler. Lengths are exact, however many digits they
+// have, so that rounding never decides a case that's right on a limit.
+import big { Integer }
+import ./plane { Direction }
+
+table compass_point(direction: Direction) -> Str {
+  :east       => "E"
+  :north_east => "NE"
+  :north      => "N"
+  :north_west => "NW"
+  :west       => "W"
+  :south_west => "SW"
+  :south      => "S"
+  :south_east => "SE"
+}
+
+// A step as it's written. Its length is `digits`, of which `places` come after the decimal point.
+data Step { direction: Direction, digits: Integer, places: Size }
+
+// The length is in units of the walk's finest decimal place.
+data Side { direction: Direction, length: Integer }
+
+pub type Walk { sides: List<Side> }
+
+// Steps are counted from 1.
+pub type BadWalk = no_steps | bad_step(Int) | bad_point(Int) | bad_length(Int) | left_open
+
+pub table BadWalk.message(self) -> Text {
+  :no_steps         => "the walk has no steps"
+  :bad_step(step)   => "step {step} isn't a compass point, a space and a length"
+  :bad_point(step)  => "step {step} doesn't begin with N, NE, E, SE, S, SW, W or NW"
+  :bad_length(step) => "step {step} doesn't have a length above zero, such as 12 or 28.3"
+  :left_open        => "the walk doesn't end within 2% of its whole length from its start"
+}
+
+fn Step.parse(text: Str, number: Int) -> Step {
+  [point, length] = text.words().list() else fail BadWalk.bad_step(number)
+  direction = Direction.all.first_where(way => point.equals_no_case_ascii(compass_point(way)))
+    else fail BadWalk.bad_point(number)
+  (units, after_point) = length.cut('.')
+  fraction = after_point else ""
+  digits = big.Nat.parse_decimal("{units}{fraction}", max_digits: length.size)
+    else fail BadWalk.bad_length(number)
+  if digits.is_zero() { fail BadWalk.bad_length(number) }
+  Step { direction, digits: digits.to_integer(), places: fraction.size }
+}
+
+// Neighboring steps in one direction are one side, and the last step is next to the first.
+fn sides_of(steps: [Step]) -> List<Side> {
+  finest = steps.map(step => step.places).max() else panic("a walk has steps")
+  var sides = List<Side>()
+  for step in steps {
+    length = step.digits.mul(Integer.from_int(10).pow(finest - step.places))
+    if edit sides.last() is some(last) and last.direction == step.direction {
+      last.length = last.length.add(length)
+    } else {
+      sides.push(Side { direction: step.direction, length })
+    }
+  }
+
+  if sides.size > 1 and sides[0].direction == sides[sides.size - 1].direction {
+    last = sides.remove(sides.size - 1)
+    sides[0].length = sides[0].length.add(last.length)
+  }
+
+  sides
+}
+
+// Whether whole + roots × √2 is above zero. Each term is squared, and keeps its sign.
+fn is_above_zero(whole: Integer, roots: Integer) -> Bool {
+  whole.mul(whole.abs()).add(roots.mul(roots.abs()).mul_int(2)).sign() > 0
+}
+
+// Adds up the sides' lengths, each times the weight of its direction.
+fn Walk.total(self, weight: fn(Direction) -> Int) -> Integer {
+  var sum = Integer.from_int(0)
+  for side in @sides { sum = sum.add(side.length.mul_int(weight(side.direction))) }
+  sum
+}
+
+fn Walk.whole_length(self) -> Integer { @total(_ => 1) }
+
+// Whether the walk ends within a fiftieth of its whole length from its start.
+fn Walk.closes(self) -> Bool {
+  // It ends at (x + diagonal_x / √2, y + diagonal_y / √2).
+  x = @total(way => if way.is_diagonal() { 0 } else { way.dx })
+  y = @total(way => if way.is_diagonal() { 0 } else { way.dy })
+  diagonal_x = @total(way => if way.is_diagonal() { way.dx } else { 0 })
+  diagonal_y = @total(way => if way.is_diagonal() { way.dy } else { 0 })
+
+  // By Pythagoras, the square of fifty times that gap is whole + roots × √2.
+  whole =
+    x.pow(2).add(y.pow(2)).mul_int(2500).add(diagonal_x.pow(2).add(diagonal_y.pow(2)).mul_int(1250))
+  roots = x.mul(diagonal_x).add(y.mul(diagonal_y)).mul_int(2500)
+  not is_above_zero(whole.sub(@whole_length().pow(2)), roots)
+}
+
+// Reads steps such as "E 57, NW 12.5".
+pub fn Walk.parse(text: Str) -> Walk {
+  if text.is_blank() { fail BadWalk.no_steps }
+  var steps = List<Step>()
+  for step in text.split(',') { steps.push(Step.parse(step, steps.size + 1)) }
+  walk = Walk { sides: sides_of(steps) }
+  if not walk.closes() { fail BadWalk.left_open }
+  walk
+}
