@@ -1,7 +1,9 @@
 // A walk around a silhouette, as measured by ruler. Lengths are exact, however many digits they
 // have, so that rounding never decides a case that's right on a limit.
 import big { Integer }
+import ./outline { Outline }
 import ./plane { Direction }
+import ./surd { Surd }
 
 table compass_point(direction: Direction) -> Str {
   :east       => "E"
@@ -103,4 +105,69 @@ pub fn Walk.parse(text: Str) -> Walk {
   walk = Walk { sides: sides_of(steps) }
   if not walk.closes() { fail BadWalk.left_open }
   walk
+}
+
+// Whether a × x is more than b × y.
+fn is_more(a: Integer, x: Surd, b: Integer, y: Surd) -> Bool {
+  is_above_zero(
+    a.mul_int(x.whole).sub(b.mul_int(y.whole)),
+    a.mul_int(x.roots).sub(b.mul_int(y.roots)),
+  )
+}
+
+// Whether length / whole and side / perimeter differ by a fiftieth at most. Everything here is
+// multiplied by 50 × whole × perimeter.
+fn shares_are_close(length: Integer, whole: Integer, side: Surd, perimeter: Surd) -> Bool {
+  (fifty_lengths, fifty_wholes) = (length.mul_int(50), whole.mul_int(50))
+  not is_more(fifty_lengths.sub(whole), perimeter, fifty_wholes, side)
+    and not is_more(fifty_wholes, side, fifty_lengths.add(whole), perimeter)
+}
+
+fn perimeter_of(silhouette: Outline) -> Surd {
+  var sum = Surd {}
+  for side in silhouette.sides { sum = sum.plus(side.length()) }
+  sum
+}
+
+// One way to go round a silhouette: from which side, which way, and on which of its faces.
+data Route { start: Size, is_backward: Bool, is_flipped: Bool }
+
+fn Route.side(self, steps: Size, count: Size) -> Size {
+  (if @is_backward { @start - steps } else { @start + steps }).floor_mod(count)
+}
+
+fn Route.facing(self, direction: Direction) -> Direction {
+  if @is_flipped { Direction.east.turned(direction.turn_to(:east)) } else { direction }
+}
+
+// The corners have the same angles just when one turn lines up every side with its partner.
+fn Walk.follows(self, silhouette: Outline, route: Route) -> Bool {
+  sides = silhouette.sides
+  turn = route.facing(sides[route.start].direction).turn_to(@sides[0].direction)
+  for steps, side in @sides {
+    partner = sides[route.side(steps, sides.size)]
+    if route.facing(partner.direction).turned(turn) != side.direction { return false }
+  }
+
+  (whole, perimeter) = (@whole_length(), perimeter_of(silhouette))
+  for steps, side in @sides {
+    partner = sides[route.side(steps, sides.size)]
+    if not shares_are_close(side.length, whole, partner.length(), perimeter) { return false }
+  }
+
+  true
+}
+
+// Whether the silhouette, turned or flipped, has the walk's corners, and about its proportions.
+pub fn Walk.pairs_with(self, silhouette: Outline) -> Bool {
+  if @sides.size != silhouette.sides.size { return false }
+  for start in 0..@sides.size {
+    for is_backward in [false, true] {
+      for is_flipped in [false, true] {
+        if @follows(silhouette, Route { start, is_backward, is_flipped }) { return true }
+      }
+    }
+  }
+
+  false
 }

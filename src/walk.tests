@@ -1,3 +1,5 @@
+import ./samples { outline_of }
+
 fn read_back(text: Str) -> Text {
   Walk.parse(text).sides.map(side => "{compass_point(side.direction)} {side.length}").join(", ")
 }
@@ -59,4 +61,56 @@ test "a walk is accepted just when floating point says that it closes" (
 
   text = taken.map(((way, length)) => "{compass_point(way)} {length.to_fixed(9)}").join(", ")
   if share <= 0.02 { _ = Walk.parse(text) } else { expect Walk.parse(text) fails :left_open }
+}
+
+test "shares may differ by just 0.02, and no more" {
+  // The square's sides are 25% each, and are multiples of √2.
+  square = outline_of(samples.square())
+  for (long, short) in [("27", "23"), ("2.7", "2.3"), ("0.081", "0.069"), ("1", "1")] {
+    expect Walk.parse("N {long}, E {short}, S {long}, W {short}").pairs_with(square)
+  }
+
+  too_long = "N 27.00000000000000000003, E 24, S 26, W 23.00000000000000000001"
+  too_short = "N 26.5, E 24, S 26.50000000000000000001, W 23"
+  expect not Walk.parse(each(too_long, too_short)).pairs_with(square)
+}
+
+test "sides pair in order, and corners by their angles" {
+  rectangle = outline_of(samples.figure_of(samples.rectangle_tiles()))
+  expect Walk.parse("NE 1, SE 2, SW 1, NW 2").pairs_with(rectangle)
+  expect Walk.parse("E 1, N 1, W 2, S 1, E 1").pairs_with(rectangle)
+  expect not Walk.parse(
+    each(
+      "E 2, NE 1, W 2, SW 1",
+      "E 1, N 1, W 1, S 1",
+      "E 2, W 1, E 1, W 2",
+      "E 200, N 100, NW 1, W 200, S 100",
+    )
+  ).pairs_with(rectangle)
+}
+
+// Any walk around the silhouette, in any unit.
+fn walk_around(silhouette: Outline, start: u8, is_backward: Bool, unit: F64) -> Walk {
+  var sides = silhouette.sides
+  if is_backward { sides = sides.reversed().map(side => side.reversed()) }
+  at = Int(start) % sides.size
+  steps = (sides[at..] + sides[..at]).map(side => {
+    "{compass_point(side.direction)} {(side.length().to_float() * unit).to_fixed(6)}"
+  })
+
+  Walk.parse(steps.join(", "))
+}
+
+test "a figure pairs with any walk around it, however it's turned, flipped or scaled" (
+  seed: u32,
+  turn: plane.Turn,
+  is_flipped: Bool,
+  start: u8,
+  is_backward: Bool,
+  scale: u16,
+) {
+  original = samples.random_figure(seed)
+  image = outline_of(samples.moved(original, turn, is_flipped))
+  expect walk_around(image, start, is_backward, (F64(scale) + 1.0) / 100.0)
+    .pairs_with(outline_of(original))
 }
