@@ -37,7 +37,7 @@ fn Options.wants(self, card: Card) -> Bool {
 // A name always means the same page, so that one run can't spoil another's cards.
 fn file_name(kind: Str, card: Card, size: Millimeters) -> Text {
   suffix = if size == usual_size { "" } else { "-{size}mm" }
-  "{kind}-{card.seed}-{card.number.zero_pad(3)}{suffix}.svg"
+  "{kind}-{card.name()}{suffix}.svg"
 }
 
 fn summary(card: Card, size: Millimeters) -> Text {

@@ -20,6 +20,9 @@ pub fn Card.new(seed: Int, number: Number, found: Puzzle) -> Card {
   Card { seed, number, puzzle: found.most_telling() }
 }
 
+// Such as 1-007, for series 1's card 7.
+pub fn Card.name(self) -> Text { "{@seed}-{@number.zero_pad(3)}" }
+
 // No figure was found that's unlike all of the earlier ones.
 pub data RanOut { number: Number }
 

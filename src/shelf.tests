@@ -1,0 +1,49 @@
+import ./design { Puzzle }
+import ./samples
+
+const square = "N 80, E 80, S 80, W 80"
+const triangle = "E 10, N 10, SW 14"
+
+fn square_card() -> Card {
+  Card(1, 7, Puzzle.of(samples.square()) else panic("the square fits"))
+}
+
+fn names_on(contents: [u8]) -> List<Text> { Shelf.parse(contents).entries.map(entry => entry.name) }
+
+test "extra spaces, blank lines, comments, Windows line ends and a byte order mark are ignored" {
+  expect names_on(each("", "\u{feff}", "\n \r\n", "\u{feff}# A: {square}", " \t# nothing")) == []
+  expect names_on("\u{feff}Box #2:{square}\r\n\r\n  Old \t house  :  {triangle} \r")
+    == ["Box #2", "Old house"]
+}
+
+test "a name or a comment needn't be UTF-8" {
+  expect names_on(concat(["# ", [0xe9], "\nCaf", [0xe9], ": {square}"])) == ["Caf\u{fffd}"]
+}
+
+test "the first bad line is refused by its number, and says what's wrong" {
+  for (line, problem) in [
+    ("N 80, S 80", "there's no colon after a name"),
+    ("  : N 80, S 80", "the name is empty"),
+    ("A:", "the walk has no steps"),
+    ("A: B: N 80, S 80", "step 1 isn't a compass point, a space and a length"),
+    ("A: N 80, Z 80", "step 2 doesn't begin with N, NE, E, SE, S, SW, W or NW"),
+    ("A: N 80, S 0", "step 2 doesn't have a length above zero, such as 12 or 28.3"),
+    ("A: N 80, S 70", "the walk doesn't end within 2% of its whole length from its start"),
+  ] {
+    _ = Shelf.parse("# Bought\n\nBox: {square}\r\n{line}\nworse") catch e {
+      expect e == BadLine { number: 4, problem }
+      continue
+    }
+
+    panic("{line} was accepted")
+  }
+}
+
+test "a figure is found by its walk, under its own name or else the first" {
+  card = square_card()
+  expect Shelf.parse("").find(card) == :absent
+  expect Shelf.parse("1-007: {triangle}").find(card) == :absent
+  expect Shelf.parse("1-007: {triangle}\nB: {square}\nA: {square}").find(card) == :as_another("B")
+  expect Shelf.parse("1-7: {square}").find(card) == :as_another("1-7")
+  expect Shelf.parse("B: {square}\n1-007 : {square}").find(card) == :as_itself
+}
