@@ -1,11 +1,13 @@
 import cli
 import io
+import system
 import ./drawing { Millimeters }
 import ./rating { Grade }
 import ./series { Card, Number, RanOut, Series }
+import ./shelf { BadLine, Shelf }
 
 // Nothing is removed or renamed, and each file is saved whole.
-claim never uses files except [io.make_folders, io.save]
+claim never uses files except [io.read, io.make_folders, io.save]
 
 const usual_size = 80
 
@@ -17,6 +19,7 @@ data Options {
   first: Number = 1,               // start at this card, to carry on from an earlier run
   grade: Grade?,                   // keep only the cards of this grade
   size: Millimeters = usual_size,  // the side of the square that the pieces make
+  shelf: cli.File?,                // skip the figures in this file
 }
 
 type Seed = Int where it >= 0
@@ -27,7 +30,8 @@ Options is cli.Cli {
   seed as "--series",
   first as "--first",
   grade as "--grade",
-  size as "--size MM"
+  size as "--size MM",
+  shelf as "--shelf FILE"
 }
 
 fn Options.wants(self, card: Card) -> Bool {
@@ -45,6 +49,8 @@ fn summary(card: Card, size: Millimeters) -> Text {
   "{file_name("card", card, size)}  {seen.grade().name.pad_end(6)}  "
     + "exposed edges {"{seen.edges}".pad_start(2)}, corners {"{seen.corners}".pad_start(2)}"
 }
+
+fn skip_notice(card: Card, name: Str) -> Text { "skipped {card.name()}: on the shelf as {name}" }
 
 fn page_path(folder: Path, kind: Str, card: Card, size: Millimeters) -> Path {
   "{folder}/{file_name(kind, card, size)}"
@@ -69,12 +75,14 @@ fn save_card(folder: Path, card: Card, size: Millimeters) {
   io.save(page_path(folder, "card", card, size), drawing.puzzle_side(card, size))
 }
 
-fn make_cards(options: Options, attempts: Size) {
+fn make_cards(options: Options, owned: Shelf, attempts: Size) {
   // A run saves only what its one series has just dealt, and lists a card only once that's saved.
   claim Series.new.calls.size <= 1
   claim before save_card(_, card, _) { last Series.deal returned dealt and identical(dealt, card) }
   claim before Console.print(line) {
-    last save_card(_, card, size) returned _ and line == summary(card, size)
+    (last save_card(_, card, size) returned _ and line == summary(card, size))
+      or (last Shelf.find(_, skipped) returned :as_another(name)
+        and line == skip_notice(skipped, name))
   }
 
   // They're cards that were asked for, in order, so none comes twice or from before --first.
@@ -102,9 +110,15 @@ fn make_cards(options: Options, attempts: Size) {
   while saved < options.count {
     card = deck.deal(attempts)
     if not options.wants(card) { continue }
-    save_card(folder, card, options.size)
-    Console.print(summary(card, options.size))
-    saved += 1
+    match owned.find(card) {
+      :as_itself => {}
+      :as_another(name) => Console.print(skip_notice(card, name))
+      :absent => {
+        save_card(folder, card, options.size)
+        Console.print(summary(card, options.size))
+        saved += 1
+      }
+    }
   }
 }
 
@@ -124,8 +138,19 @@ fn warn_if_too_large(page: drawing.PageSize) {
 // `attempts` is how many searches a card gets before its series ends.
 fn run(attempts: Size) -> u8 {
   options = cli.read<Options>("tangram") catch e { return cli.report(e) }
+  var owned = Shelf()
+  if options.shelf is some(file) {
+    owned = Shelf.parse(io.read(file.path())) catch e {
+      return match e {
+        io.Error(reason) => io.report(2, "tangram: {reason}")
+        BadLine(bad) =>
+          io.report(2, "tangram: {file}: line {bad.number}: {system.unquoted_line(bad.problem)}")
+      }
+    }
+  }
+
   warn_if_too_large(drawing.page_size(options.size))
-  make_cards(options, attempts) catch e {
+  make_cards(options, owned, attempts) catch e {
     return match e {
       io.Error(reason) => io.report(1, "tangram: {reason}")
       RanOut(end) => io.report(

@@ -311,3 +311,80 @@ test "two runs can fill one folder at once" with scenarios {
   set_time_limit(120s)
   with_tool(() => check_concurrent("deck -n 1", "deck -n 1 --series 2"))
 }
+
+const bought_cards = "# Bought cards\r\n\r\n"
+  + "Old house: e 30, nw 12, n 20, nw 28, sw 28, s 20, sw 12, e 27\r\n"
+  + "Factory :   E 24, NE 17, E 10, NE 24, NW 48, SW 48, SE 24, SW 17\r\n"
+  + "Barn: E 28, NE 40, SE 80, W 57, S 28, W 85, N 28, NE 40\r\n"
+  + "1-005: N 80, E 80, S 80, W 80\r\n"
+  + "Chapel: N 4.5, SW 0.9, W 1.6, SW 2.2, SE 2.2, E 1.6, SE 0.9"
+
+fn listing_with_shelf(arguments: Str) -> List<Text> {
+  outcome = run_command("{arguments} --shelf shelf.txt")
+  if outcome.exit_code != 0 or outcome.stderr != "" { panic("{outcome.stderr}") }
+  outcome.stdout.lines().map(line => "{line}")
+}
+
+test "a figure on the shelf is skipped, and the other cards keep their numbers" with scenarios {
+  set_time_limit(120s)
+  with_tool(() => {
+    write_file("shelf.txt", bought_cards)
+    expect listing_with_shelf("deck -n 10") == [
+      "card-1-001.svg  easy    exposed edges 12, corners  7",
+      "card-1-002.svg  medium  exposed edges  9, corners  5",
+      "card-1-003.svg  hard    exposed edges  9, corners  4",
+      "skipped 1-004: on the shelf as Factory",
+      "card-1-005.svg  easy    exposed edges 12, corners  6",
+      "card-1-006.svg  medium  exposed edges 10, corners  4",
+      "skipped 1-007: on the shelf as Old house",
+      "card-1-008.svg  expert  exposed edges  8, corners  3",
+      "card-1-009.svg  easy    exposed edges 12, corners  6",
+      "card-1-010.svg  easy    exposed edges 11, corners  7",
+      "card-1-011.svg  hard    exposed edges  8, corners  5",
+      "card-1-012.svg  expert  exposed edges  8, corners  2",
+    ]
+
+    with_shelf = files_in("deck")
+    _ = run_command("plain")
+    var expected = files_in("plain")
+    expected.retain((name, _) => not name.contains("1-004") and not name.contains("1-007"))
+    expect with_shelf == expected
+  })
+}
+
+test "a card that the run wouldn't have saved isn't listed as skipped" with scenarios {
+  set_time_limit(120s)
+  with_tool(() => {
+    write_file("shelf.txt", bought_cards)
+    expect listed_cards("deck --shelf shelf.txt --first 5 -n 1") == ["card-1-005.svg"]
+    expect listed_cards("deck --shelf shelf.txt --grade medium -n 2")
+      == ["card-1-002.svg", "card-1-006.svg"]
+  })
+}
+
+test "a shelf that's missing, unreadable or bad is refused before any saving" with scenarios {
+  with_tool(() => {
+    bad = "# Bought cards\nSquare: N 80, E 80, S 80, W 80\n"
+      + "Old house: E 57, NW 12, N 20, NW 28, SW 28, S 20, SE 12\n"
+    write_file("shelf.txt", bad)
+    write_file("folder/locked.txt", "")
+    main_host().edit_disk(disk => disk.denied = ["folder/locked.txt"])
+    expect run_command("deck --size 100 --shelf shelf.txt") == CommandResult {
+      exit_code: 2,
+      stderr: "tangram: shelf.txt: line 3: "
+        + "the walk doesn't end within 2% of its whole length from its start\n",
+    }
+
+    for (file, problem) in [
+      ("shelves.txt", "no such file or folder"),
+      ("folder", "it's a folder"),
+      ("folder/locked.txt", "access is denied"),
+    ] {
+      expect run_command("deck --shelf {file}")
+        == CommandResult { exit_code: 2, stderr: "tangram: \"{file}\": {problem}\n" }
+    }
+
+    expect not main_host().edit_disk(disk => disk.is_folder("deck"))
+    expect saved("shelf.txt") == bad and read_file("shelves.txt") is none
+  })
+}

@@ -6,6 +6,8 @@ data Entry { name: Text, walk: Walk }
 
 pub type Shelf { entries: List<Entry> }
 
+pub fn Shelf.new() -> Shelf { Shelf { entries: [] } }
+
 // Lines are counted from 1, with the blank ones and the comments.
 pub data BadLine { number: Int, problem: Text }
 
