@@ -59,4 +59,5 @@ None.
 - An added line ends in a line feed, whatever the other lines end in. It goes after what the file holds
   by then, so an edit that was saved during the run stays. A shelf that has gone missing isn't made again.
 - The shelf is replaced whole for each card, so its folder has to be writable too. A symbolic link to
-  it is followed.
+  it is followed, unless the link is in the cards' folder and leads out of it, which is refused. Another
+  hard link to it keeps the old lines.

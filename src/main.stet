@@ -7,7 +7,7 @@ import ./series { Card, Number, RanOut, Series }
 import ./shelf { BadLine, Shelf }
 
 // Nothing is removed or renamed, and each file is saved whole.
-claim never uses files except [io.read, io.make_folders, io.save]
+claim never uses files except [io.read, io.make_folders, io.save, io.update]
 
 const usual_size = 80
 
@@ -19,7 +19,7 @@ data Options {
   first: Number = 1,               // start at this card, to carry on from an earlier run
   grade: Grade?,                   // keep only the cards of this grade
   size: Millimeters = usual_size,  // the side of the square that the pieces make
-  shelf: cli.File?,                // skip the figures in this file
+  shelf: cli.File?,                // skip the figures in this file, and add the new cards to it
 }
 
 type Seed = Int where it >= 0
@@ -75,7 +75,7 @@ fn save_card(folder: Path, card: Card, size: Millimeters) {
   io.save(page_path(folder, "card", card, size), drawing.puzzle_side(card, size))
 }
 
-fn make_cards(options: Options, owned: Shelf, attempts: Size) {
+fn make_cards(options: Options, take owned: Shelf, attempts: Size) {
   // A run saves only what its one series has just dealt, and lists a card only once that's saved.
   claim Series.new.calls.size <= 1
   claim before save_card(_, card, _) { last Series.deal returned dealt and identical(dealt, card) }
@@ -115,6 +115,7 @@ fn make_cards(options: Options, owned: Shelf, attempts: Size) {
       :as_another(name) => Console.print(skip_notice(card, name))
       :absent => {
         save_card(folder, card, options.size)
+        if options.shelf is some(file) { owned.add(card, file.path()) }
         Console.print(summary(card, options.size))
         saved += 1
       }

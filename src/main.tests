@@ -1,6 +1,6 @@
 // These run the real main on a simulated machine.
 import server/scenarios {
-  CommandResult, check_concurrent, main_host, read_file, run_command, write_file,
+  CommandResult, check_concurrent, main_host, read_file, read_file_bytes, run_command, write_file,
 }
 
 fn with_tool(scene: fn()) {
@@ -386,5 +386,59 @@ test "a shelf that's missing, unreadable or bad is refused before any saving" wi
 
     expect not main_host().edit_disk(disk => disk.is_folder("deck"))
     expect saved("shelf.txt") == bad and read_file("shelves.txt") is none
+  })
+}
+
+fn names_on_shelf() -> List<Text> { saved("shelf.txt").lines().map(line => "{line.cut(':').0}") }
+
+test "each run with a shelf gives the next new cards" with scenarios {
+  set_time_limit(240s)
+  with_tool(() => {
+    write_file("shelf.txt", "")
+    expect listing_with_shelf("deck -n 3") == [
+      "card-1-001.svg  easy    exposed edges 12, corners  7",
+      "card-1-002.svg  medium  exposed edges  9, corners  5",
+      "card-1-003.svg  hard    exposed edges  9, corners  4",
+    ]
+
+    expect listing_with_shelf("deck -n 3") == [
+      "card-1-004.svg  expert  exposed edges  7, corners  2",
+      "card-1-005.svg  easy    exposed edges 12, corners  6",
+      "card-1-006.svg  medium  exposed edges 10, corners  4",
+    ]
+
+    expect listing_with_shelf("deck --grade expert --size 60 -n 2") == [
+      "card-1-008-60mm.svg  expert  exposed edges  8, corners  3",
+      "card-1-012-60mm.svg  expert  exposed edges  8, corners  2",
+    ]
+
+    expect listing_with_shelf("deck -n 5") == [
+      "card-1-007.svg  hard    exposed edges  8, corners  4",
+      "card-1-009.svg  easy    exposed edges 12, corners  6",
+      "card-1-010.svg  easy    exposed edges 11, corners  7",
+      "card-1-011.svg  hard    exposed edges  8, corners  5",
+      "card-1-013.svg  easy    exposed edges 12, corners  7",
+    ]
+
+    expect listing_with_shelf("deck --series 2 --first 18 -n 2") == [
+      "card-2-018.svg  easy    exposed edges 11, corners  5",
+      "skipped 2-019: on the shelf as 1-007",
+      "card-2-020.svg  expert  exposed edges  8, corners  3",
+    ]
+
+    expect names_on_shelf().join(" ")
+      == "1-001 1-002 1-003 1-004 1-005 1-006 1-008 1-012 "
+        + "1-007 1-009 1-010 1-011 1-013 2-018 2-020"
+  })
+}
+
+test "a card's line is in millimeters on an 80 mm card, after what was there" with scenarios {
+  set_time_limit(120s)
+  with_tool(() => {
+    before = concat(["\u{feff}# Caf", [0xe9], "\r\nBox: N 8, E 8, S 8, W 8"])
+    write_file("shelf.txt", before)
+    _ = listing_with_shelf("deck --first 7 -n 1 --size {each(80, 33)}")
+    expect read_file_bytes("shelf.txt")
+      == concat([before, "\n1-007: NW 23.4, N 40.0, NW 56.6, SW 56.6, S 40.0, SW 23.4, E 113.1\n"])
   })
 }

@@ -1,4 +1,6 @@
 // The library's cards, as a text file with a name and a walk on each line.
+import io
+import ./pieces
 import ./series { Card }
 import ./walk { BadWalk, Walk }
 
@@ -40,4 +42,35 @@ pub fn Shelf.find(self, card: Card) -> Finding {
     @entries.filter(entry => entry.walk.pairs_with(card.puzzle.silhouette)).map(entry => entry.name)
   first = names.first() else return :absent
   if names.has(card.name()) { :as_itself } else { :as_another(first) }
+}
+
+// Lines are measured on a card of this size, in millimeters, whatever size was printed.
+const measured_size = 80.0
+
+// Walks the silhouette as the card shows it, with N at the top.
+fn line_for(card: Card) -> Text {
+  upright = card.puzzle.pose.down.turn_to(:south)
+  steps = card.puzzle.silhouette.sides.map(side => {
+    length = side.length().to_float() * measured_size / pieces.square_side.to_float()
+    "{walk.compass_point(side.direction.turned(upright))} {length.to_fixed(1)}"
+  })
+
+  "{card.name()}: {steps.join(", ")}"
+}
+
+const byte_order_mark = "\u{feff}"
+
+fn with_line(contents: [u8], line: Str) -> List<u8> {
+  is_finished = contents.is_empty() or contents == byte_order_mark.bytes or contents.ends_with("\n")
+  concat([contents, if is_finished { "" } else { "\n" }, line, "\n"])
+}
+
+pub fn Shelf.add(edit self, card: Card, path: Path) {
+  // The line is read back with its rounding, so that it counts just as it will in a later run.
+  line = line_for(card)
+  entry = Entry.parse(line, 1) catch _ { panic("a card's own line can be read") }
+
+  // The file is replaced whole, since an append that's cut short would leave half a line.
+  io.update(path, found => with_line(found else fail io.error(path, :missing), line))
+  @entries.push(entry)
 }

@@ -1,4 +1,5 @@
 import ./design { Puzzle }
+import ./plane
 import ./samples
 
 const square = "N 80, E 80, S 80, W 80"
@@ -46,4 +47,29 @@ test "a figure is found by its walk, under its own name or else the first" {
   expect Shelf.parse("1-007: {triangle}\nB: {square}\nA: {square}").find(card) == :as_another("B")
   expect Shelf.parse("1-7: {square}").find(card) == :as_another("1-7")
   expect Shelf.parse("B: {square}\n1-007 : {square}").find(card) == :as_itself
+}
+
+test "a line goes after what was there, and an unfinished one first gets a line end" {
+  for (before, after) in [
+    ("", "new\n"),
+    ("\u{feff}", "\u{feff}new\n"),
+    ("old\r\n\n", "old\r\n\nnew\n"),
+    ("# old", "# old\nnew\n"),
+    ("old\r", "old\r\nnew\n"),
+  ] {
+    expect with_line(before, "new") == after.bytes
+  }
+}
+
+test "any card's line has its name, and is found again however the figure lies" (
+  seed: u32,
+  turn: plane.Turn,
+  is_flipped: Bool,
+) {
+  figure = samples.random_figure(seed)
+  puzzle = Puzzle.of(figure) else return
+  image = Puzzle.of(samples.moved(figure, turn, is_flipped)) else panic("a copy fits too")
+  owned = Shelf.parse(line_for(Card(3, 1234, puzzle)))
+  expect owned.find(Card(3, 1234, puzzle)) == :as_itself
+  expect owned.find(Card(4, 1, image)) == :as_another("3-1234")
 }

@@ -5,7 +5,7 @@ import ./outline { Outline }
 import ./plane { Direction }
 import ./surd { Surd }
 
-table compass_point(direction: Direction) -> Str {
+pub table compass_point(direction: Direction) -> Str {
   :east       => "E"
   :north_east => "NE"
   :north      => "N"
