@@ -1,3 +1,5 @@
+import file_details
+import system { FakeDisk }
 import ./design { Puzzle }
 import ./plane
 import ./samples
@@ -72,4 +74,28 @@ test "any card's line has its name, and is found again however the figure lies" 
   owned = Shelf.parse(line_for(Card(3, 1234, puzzle)))
   expect owned.find(Card(3, 1234, puzzle)) == :as_itself
   expect owned.find(Card(4, 1, image)) == :as_another("3-1234")
+}
+
+test "an edit since the shelf was read stays"
+    with Fs, Disk, FileInfo, FileControl = FakeDisk.new() {
+  var owned = Shelf()
+  Fs.files["shelf"] = "# by hand".bytes
+  owned.add(square_card(), "shelf")
+  expect io.read_text("shelf") == "# by hand\n1-007: S 80.0, E 80.0, N 80.0, W 80.0\n"
+  expect owned.find(square_card()) == :as_itself
+}
+
+test "a shelf that has gone isn't made again"
+    with Fs, Disk, FileInfo, FileControl = FakeDisk.new() {
+  var owned = Shelf()
+  expect owned.add(square_card(), "shelf") fails io.Error { reason: :missing, .. }
+  expect not io.exists("shelf")
+}
+
+test "a read-only shelf isn't replaced" with Fs, Disk, FileInfo, FileControl = FakeDisk.new() {
+  var owned = Shelf()
+  io.save("shelf", "# mine")
+  file_details.chmod("shelf", 0o444)
+  expect owned.add(square_card(), "shelf") fails io.Error { reason: :denied, .. }
+  expect io.read_text("shelf") == "# mine"
 }
