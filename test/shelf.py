@@ -1,0 +1,178 @@
+#!/usr/bin/env python3
+"""Holds the built program's --shelf against a plain model, which works from the saved SVG files.
+
+The model follows the ticket's words in floating point, and compares the corners' angles.
+
+Usage: PROGRAM=path shelf.py
+"""
+import cmath
+import math
+import os
+import random
+import resource
+import subprocess
+import sys
+from pathlib import Path
+
+sys.dont_write_bytecode = True
+from deck import area, polygons, sides
+
+POINTS = ["E", "NE", "N", "NW", "W", "SW", "S", "SE"]
+
+
+def run(folder, options, shelf=None):
+    command = [os.environ["PROGRAM"], folder, *options.split(), *(["--shelf", shelf] if shelf else [])]
+    return subprocess.check_output(command, text=True).splitlines()
+
+
+def walk_on(card):
+    """The silhouette's sides as (eighths of a turn from east, millimeters). A page's y points down."""
+    [silhouette] = polygons(card).values()
+    scale = 80 / math.sqrt(area(silhouette))
+    spans = [(end - start).conjugate() * scale for start, end in sides(silhouette)]
+    return [(round(cmath.phase(span) * 4 / math.pi) % 8, abs(span)) for span in spans]
+
+
+def parse(line):
+    name, steps = line.split(":")
+    return name, [(POINTS.index(point), float(length)) for point, length in map(str.split, steps.split(","))]
+
+
+def written(name, walk):
+    return f"{name}: " + ", ".join(f"{POINTS[way]} {length:.9f}" for way, length in walk) + "\n"
+
+
+def backward(walk):
+    return [((way + 4) % 8, length) for way, length in reversed(walk)]
+
+
+def shape(walk):
+    """Each side's share of the way round, and the inside angle at its end."""
+    turns = [(after[0] - side[0] + 4) % 8 - 4 for side, after in sides(walk)]
+    sense, whole = math.copysign(1, sum(turns)), sum(length for _, length in walk)
+    return [(length / whole, 180 - 45 * sense * turn) for (_, length), turn in zip(walk, turns)]
+
+
+def misfit(figure, walk):
+    """The largest difference between paired shares, in the best pairing that has the same angles."""
+    theirs, misfits = shape(walk), [math.inf]
+    if len(figure) == len(walk):
+        for ours in (shape(figure), shape(backward(figure))):
+            for start in range(len(ours)):
+                pairs = list(zip(ours[start:] + ours[:start], theirs))
+                if all(a[1] == b[1] for a, b in pairs):
+                    misfits.append(max(abs(a[0] - b[0]) for a, b in pairs))
+    return min(misfits)
+
+
+def gap(walk):
+    end = sum(cmath.rect(length, way * math.pi / 4) for way, length in walk)
+    return abs(end) / sum(length for _, length in walk)
+
+
+def mismeasured(figure, rng):
+    """A walk that closes, with shares that are clearly inside the limit or clearly outside it."""
+    whole = sum(length for _, length in figure)
+    while True:
+        slip = whole * rng.uniform(0.015, 0.03)
+        walk = [(way, length + rng.uniform(-slip, slip)) for way, length in figure]
+        if min(length for _, length in walk) > 0 and gap(walk) < 0.0199:
+            if abs(misfit(figure, walk) - 0.02) > 0.0002:
+                break
+    turn, face, unit = rng.randrange(8), rng.choice([1, -1]), 10 ** rng.uniform(-3, 6)
+    start = rng.randrange(len(walk))
+    walk = [((face * way + turn) % 8, length * unit) for way, length in walk[start:] + walk[:start]]
+    return rng.choice([walk, backward(walk)])
+
+
+def check_run(plain, figures, entries, count):
+    """Runs series 1 with a shelf of these entries. `plain` is its listing with no shelf."""
+    before = "".join(written(name, walk) for name, walk in entries)
+    Path("shelf").write_text(before)
+    listing = run("deck", f"-n {count}", "shelf")
+    after = Path("shelf").read_text()
+    assert after.startswith(before)
+    added = [parse(line) for line in after[len(before):].splitlines()]
+    assert len(added) == count
+
+    expected, entries = [], list(entries)
+    for line, (name, figure) in zip(plain, figures.items()):
+        if not added:
+            break
+        matches = [other for other, walk in entries if misfit(figure, walk) <= 0.02]
+        if not matches:
+            expected.append(line)
+            entries.append(added.pop(0))
+            check_saved(name, figure, entries[-1])
+        elif name not in matches:
+            expected.append(f"skipped {name}: on the shelf as {matches[0]}")
+    assert not added and listing == expected, (listing, expected)
+    return listing
+
+
+def check_saved(name, figure, entry):
+    assert entry[0] == name and [way for way, _ in entry[1]] == [way for way, _ in figure], entry
+    assert all(abs(a[1] - b[1]) < 0.07 for a, b in zip(figure, entry[1])), entry
+    for page in (f"card-{name}.svg", f"key-{name}.svg"):
+        assert Path("deck", page).read_bytes() == Path("plain", page).read_bytes(), page
+
+
+def check_near_misses(plain, figures, rng):
+    entries = [
+        (rng.choice([name, f"Bought {name} {copy}", f"Gift {name} {copy}"]), mismeasured(figure, rng))
+        for name, figure in list(figures.items())[:30] for copy in range(2)
+    ]
+    rng.shuffle(entries)
+    listing = check_run(plain, figures, entries, 18)
+    assert sum(line.startswith("skipped") for line in listing) >= 3
+
+
+def check_runs_add_up():
+    Path("twelve").touch()
+    Path("sixes").touch()
+    assert run("a", "-n 12", "twelve") == run("b", "-n 6", "sixes") + run("b", "-n 6", "sixes")
+    assert Path("twelve").read_bytes() == Path("sixes").read_bytes()
+
+
+def check_a_line_counts_at_once():
+    """These two cards differ by less than the limit. Such pairs in one series are rare."""
+    Path("own").touch()
+    listing = run("long", "--series 2 --first 124 -n 149", "own")
+    assert [line for line in listing if "skipped" in line] == ["skipped 2-272: on the shelf as 2-124"]
+
+
+def seconds(options, shelf=None):
+    before = resource.getrusage(resource.RUSAGE_CHILDREN).ru_utime
+    assert len(run("timed", options, shelf)) == 12
+    return resource.getrusage(resource.RUSAGE_CHILDREN).ru_utime - before
+
+
+def check_speed(figures, rng):
+    """The slowest lines have a card's own corners, so that their lengths have to be compared."""
+    lines, firsts = [], list(figures.values())[:12]
+    while len(lines) < 2000:
+        figure = rng.choice(firsts)
+        walk = mismeasured(figure, rng)
+        if misfit(figure, walk) > 0.02:
+            lines.append(written(f"Card {len(lines)}", walk))
+    extras = []
+    for _ in range(3):
+        Path("large").write_text("".join(lines))
+        extras.append(seconds("", "large") - seconds(""))
+        if extras[-1] < 1:
+            return
+    raise AssertionError(f"2,000 lines added {extras} seconds")
+
+
+def main():
+    plain = run("plain", "-n 50")
+    figures = {f"1-{number:03}": walk_on(f"plain/card-1-{number:03}.svg") for number in range(1, 51)}
+    rng = random.Random(1)
+    for _ in range(2):
+        check_near_misses(plain, figures, rng)
+    check_runs_add_up()
+    check_a_line_counts_at_once()
+    check_speed(figures, rng)
+
+
+main()
