@@ -76,11 +76,15 @@ fn save_card(folder: Path, card: Card, size: Millimeters) {
 }
 
 fn make_cards(options: Options, take owned: Shelf, attempts: Size) {
-  // A run saves only what its one series has just dealt, and lists a card only once that's saved.
+  // A run saves only what its one series has just dealt, and lists a card only once that's saved
+  // and shelved.
   claim Series.new.calls.size <= 1
   claim before save_card(_, card, _) { last Series.deal returned dealt and identical(dealt, card) }
   claim before Console.print(line) {
-    (last save_card(_, card, size) returned _ and line == summary(card, size))
+    (last save_card(_, card, size) returned _
+        and line == summary(card, size)
+        and (options.shelf is none
+          or (last Shelf.add(_, shelved, _) returned _ and identical(shelved, card))))
       or (last Shelf.find(_, skipped) returned :as_another(name)
         and line == skip_notice(skipped, name))
   }
@@ -97,6 +101,12 @@ fn make_cards(options: Options, take owned: Shelf, attempts: Size) {
     every save_card(_, earlier, _) returned _ { earlier.number < card.number }
   }
 
+  // No card is saved if its figure was on the shelf, and none is shelved until it's saved.
+  claim before save_card(_, card, _) { not owned.holds(card) }
+  claim before Shelf.add(_, card, _) {
+    last save_card(_, saved_card, _) returned _ and identical(saved_card, card)
+  }
+
   claim if succeeds {
     io.save never failed and save_card.calls.size == options.count
   }
@@ -108,6 +118,8 @@ fn make_cards(options: Options, take owned: Shelf, attempts: Size) {
   // Cards that aren't wanted are dealt too, so that those that are wanted never repeat them.
   var deck = Series(options.seed), saved = 0
   while saved < options.count {
+    invariant every save_card(_, earlier, _) returned _ { earlier.number <= deck.dealt_count() }
+
     card = deck.deal(attempts)
     if not options.wants(card) { continue }
     match owned.find(card) {

@@ -44,6 +44,8 @@ pub fn Series.new(seed: Int) -> Series {
   Series { seed, rng: random.new(seed), dealt: [], silhouettes: proof_only([]) }
 }
 
+pub spec fn Series.dealt_count(self) -> Int { @dealt.size }
+
 // The aims take turns, so that any run of cards is a mix of easy and hard.
 fn aim_of(number: Number) -> Aim { Aim.all[(number - 1) % Aim.all.size] }
 

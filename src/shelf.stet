@@ -37,7 +37,14 @@ pub fn Shelf.parse(contents: [u8]) -> Shelf {
 // Whether a card's figure is on the shelf, and under which name.
 pub type Finding = absent | as_itself | as_another(Text)
 
+// Whether some line's walk goes round the card's figure.
+pub spec fn Shelf.holds(self, card: Card) -> Bool {
+  any entry in @entries { entry.walk.goes_round(card.puzzle.silhouette) }
+}
+
 pub fn Shelf.find(self, card: Card) -> Finding {
+  claim (result is :absent) == not @holds(card)
+
   names =
     @entries.filter(entry => entry.walk.pairs_with(card.puzzle.silhouette)).map(entry => entry.name)
   first = names.first() else return :absent
@@ -61,11 +68,21 @@ fn line_for(card: Card) -> Text {
 const byte_order_mark = "\u{feff}"
 
 fn with_line(contents: [u8], line: Str) -> List<u8> {
+  claim result.starts_with(contents)
+
   is_finished = contents.is_empty() or contents == byte_order_mark.bytes or contents.ends_with("\n")
   concat([contents, if is_finished { "" } else { "\n" }, line, "\n"])
 }
 
 pub fn Shelf.add(edit self, card: Card, path: Path) {
+  claim every other: Card {
+    if (old self).holds(other) { @holds(other) }
+  }
+
+  claim io.update.calls.size <= 1
+  claim before io.update(updated) { identical(updated, path) }
+  claim if succeeds { io.update returned _ }
+
   // The line is read back with its rounding, so that it counts just as it will in a later run.
   line = line_for(card)
   entry = Entry.parse(line, 1) catch _ { panic("a card's own line can be read") }

@@ -1,8 +1,11 @@
 // A walk around a silhouette, as measured by ruler. Lengths are exact, however many digits they
 // have, so that rounding never decides a case that's right on a limit.
+part proofs/walk
+
 import big { Integer }
+import ./motion { Number }
 import ./outline { Outline }
-import ./plane { Direction }
+import ./plane { Direction, Edge, Turn }
 import ./surd { Surd }
 
 pub table compass_point(direction: Direction) -> Str {
@@ -70,6 +73,8 @@ fn sides_of(steps: [Step]) -> List<Side> {
 
 // Whether whole + roots × √2 is above zero. Each term is squared, and keeps its sign.
 fn is_above_zero(whole: Integer, roots: Integer) -> Bool {
+  claim result == surd.is_positive(whole.value(), roots.value())
+
   whole.mul(whole.abs()).add(roots.mul(roots.abs()).mul_int(2)).sign() > 0
 }
 
@@ -80,7 +85,11 @@ fn Walk.total(self, weight: fn(Direction) -> Int) -> Integer {
   sum
 }
 
-fn Walk.whole_length(self) -> Integer { @total(_ => 1) }
+fn Walk.whole_length(self) -> Integer {
+  claim result.value() == @sides.sum(side => side.length.value())
+
+  @total(_ => 1)
+}
 
 // Whether the walk ends within a fiftieth of its whole length from its start.
 fn Walk.closes(self) -> Bool {
@@ -109,23 +118,42 @@ pub fn Walk.parse(text: Str) -> Walk {
 
 // Whether a × x is more than b × y.
 fn is_more(a: Integer, x: Surd, b: Integer, y: Surd) -> Bool {
+  claim result == surd.is_positive(
+    a.value() * x.whole - b.value() * y.whole,
+    a.value() * x.roots - b.value() * y.roots,
+  )
+
   is_above_zero(
     a.mul_int(x.whole).sub(b.mul_int(y.whole)),
     a.mul_int(x.roots).sub(b.mul_int(y.roots)),
   )
 }
 
-// Whether length / whole and side / perimeter differ by a fiftieth at most. Everything here is
-// multiplied by 50 × whole × perimeter.
+// Both shares and the limit are multiplied by 50 × whole × perimeter.
 fn shares_are_close(length: Integer, whole: Integer, side: Surd, perimeter: Surd) -> Bool {
+  claim result == differ_by_a_fiftieth_at_most(
+    length.value(),
+    whole.value(),
+    Number.of(side),
+    Number.of(perimeter),
+  )
+
   (fifty_lengths, fifty_wholes) = (length.mul_int(50), whole.mul_int(50))
   not is_more(fifty_lengths.sub(whole), perimeter, fifty_wholes, side)
     and not is_more(fifty_wholes, side, fifty_lengths.add(whole), perimeter)
 }
 
 fn perimeter_of(silhouette: Outline) -> Surd {
+  claim Number.of(result) == way_round(silhouette.sides)
+
   var sum = Surd {}
-  for side in silhouette.sides { sum = sum.plus(side.length()) }
+  for at, side in silhouette.sides {
+    invariant Number.of(sum) == way_round(silhouette.sides[..at])
+
+    proof motion.lengths_agree(side)
+    sum = sum.plus(side.length())
+  }
+
   sum
 }
 
@@ -133,35 +161,57 @@ fn perimeter_of(silhouette: Outline) -> Surd {
 data Route { start: Size, is_backward: Bool, is_flipped: Bool }
 
 fn Route.side(self, steps: Size, count: Size) -> Size {
+  require @start < count and steps < count
+
+  claim result == motion.side_after(@start, steps, @is_backward, count)
+
   (if @is_backward { @start - steps } else { @start + steps }).floor_mod(count)
 }
 
 fn Route.facing(self, direction: Direction) -> Direction {
+  claim Int(result) == if @is_flipped { (8 - Int(direction)) % 8 } else { Int(direction) }
+
   if @is_flipped { Direction.east.turned(direction.turn_to(:east)) } else { direction }
 }
 
 // The corners have the same angles just when one turn lines up every side with its partner.
 fn Walk.follows(self, silhouette: Outline, route: Route) -> Bool {
+  require route.start < @sides.size == silhouette.sides.size
+
+  claim result == any turn: Turn { @pairs_by(silhouette, route, turn) }
+
   sides = silhouette.sides
   turn = route.facing(sides[route.start].direction).turn_to(@sides[0].direction)
   for steps, side in @sides {
+    invariant every at in 0..steps { @runs_along(silhouette, route, turn, at) }
+
     partner = sides[route.side(steps, sides.size)]
     if route.facing(partner.direction).turned(turn) != side.direction { return false }
   }
 
   (whole, perimeter) = (@whole_length(), perimeter_of(silhouette))
   for steps, side in @sides {
+    invariant every at in 0..steps { @is_about_as_long(silhouette, route, at) }
+
     partner = sides[route.side(steps, sides.size)]
+    proof motion.lengths_agree(partner)
     if not shares_are_close(side.length, whole, partner.length(), perimeter) { return false }
   }
 
+  prove @pairs_by(silhouette, route, turn)
   true
 }
 
 // Whether the silhouette, turned or flipped, has the walk's corners, and about its proportions.
 pub fn Walk.pairs_with(self, silhouette: Outline) -> Bool {
+  claim result == @goes_round(silhouette)
+
   if @sides.size != silhouette.sides.size { return false }
   for start in 0..@sides.size {
+    invariant every route: Route, turn: Turn {
+      if route.start < start { not @pairs_by(silhouette, route, turn) }
+    }
+
     for is_backward in [false, true] {
       for is_flipped in [false, true] {
         if @follows(silhouette, Route { start, is_backward, is_flipped }) { return true }
