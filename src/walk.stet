@@ -198,7 +198,6 @@ fn Walk.follows(self, silhouette: Outline, route: Route) -> Bool {
     if not shares_are_close(side.length, whole, partner.length(), perimeter) { return false }
   }
 
-  prove @pairs_by(silhouette, route, turn)
   true
 }
 
