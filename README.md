@@ -27,8 +27,47 @@ Above that, a browser would shrink the page to fit, and the pieces wouldn't matc
     tangram: each page is 230 by 301 mm, too large for A4; print at actual size on larger paper
 
 A series always has the same cards, and never repeats a figure, even turned or flipped. Two series
-often share figures, so carry on with `--first` when the regulars want more. That deals the earlier
-cards again, without saving them. A thousand take about 100 seconds, and later ones come more slowly.
+often share figures, so keep a shelf, or carry on with `--first`, when the regulars want more. Either
+deals the earlier cards again, without saving them. A thousand take about 100 seconds, and later ones
+come more slowly.
+
+## The shelf
+A shelf is a text file of the cards that you have. A run skips the figures that are on it, and adds
+each card that it saves, so the same command next month gives the next new cards.
+
+    touch shelf.txt                          # an empty shelf, since a missing one is refused
+    tmp/main deck --shelf shelf.txt
+
+**Only one run at a time may use a shelf.** Two at once could both deal the same figure.
+
+A skipped card doesn't count toward `-n`, and the others keep their numbers. It's listed as below,
+unless it's on the shelf under its own name:
+
+    skipped 2-019: on the shelf as 1-007
+
+A figure is on the shelf if, turned or flipped, it has the same corners as some line's walk, and each
+side's share of the way round is within 0.02 of the walk's. Names and units don't matter.
+
+### Entering a bought card
+Lay the card with any side running across, and call the top N. Start at any corner and go either way
+round, measuring each side with a ruler, in any unit. Add a line with a name, a colon and the steps:
+
+    # Bought cards
+    Old house: E 57, NW 12, N 20, NW 28, SW 28, S 20, SW 12
+
+Each step is N, NE, E, SE, S, SW, W or NW, a space and a length, such as 12 or 28.3. The walk has to
+end within 2% of its whole length from its start. Blank lines, and lines that begin with `#`, are
+ignored. If a line is bad, the run names it, saves nothing and exits with 2.
+
+### Entering a deck that's already printed
+There's no need to measure it. Run the command that made it again, with the shelf and a spare folder.
+For cards 1 to 20 of series 2:
+
+    tmp/main spare --series 2 -n 20 --shelf shelf.txt
+
+Then look at the end of the list. If some of those figures were on the shelf already, the run has gone
+on past card 20 to make up the count. Print those extra cards from `spare`, or delete their lines from
+the end of shelf.txt.
 
 ## Grades
 The pieces have 23 edges and 23 corners. An edge is exposed if no other piece lies along it, and a
@@ -66,8 +105,13 @@ Proved, in exact coordinates of the form a + b√2:
 - **A run.** Each card that it saves was dealt by the series that was asked for, has the grade that
   was asked for, and doesn't come before `--first`. They're saved in order, and none twice. A card's
   key is saved first, then its puzzle side, and only then is it listed. If the run succeeds, no save
-  failed, and it saved as many cards as were asked for. That it skips none, and that each page has a
-  name of its own, is only tested.
+  failed, and it saved as many cards as were asked for. That it skips only what's on the shelf, and
+  that each page has a name of its own, is only tested.
+- **The shelf.** A figure pairs with a walk just when it can be turned or flipped so that, from some
+  corner and going some way round, each side runs as the walk's does and has its share to within 0.02,
+  exactly. No card is saved that pairs with a walk that was read from the shelf. A card is shelved only
+  once it's saved, and listed as saved only once the shelf's update has succeeded. Reading the walks
+  from the file, and what the update writes, are only tested.
 - **The comparisons** that fit pieces together are exact, in all eight directions.
 
 Overlaps, joins, holes, slits, necks and repeats are checked on every figure as it's made, and one
@@ -89,7 +133,13 @@ tested. So are these:
   with one search for each card, in place of 500.
 - A run warns just when its pages are too large for A4.
 - Two runs never save different pages under one name.
+- A card's line on the shelf walks its silhouette as the card shows it, and counts at once. A card and
+  its key are the same with or without a shelf.
+- A full disk, a disk fault or a power cut at any step leaves the shelf's old bytes and whole new
+  lines, with one for each card that was listed.
 
 test/deck.py rechecks the geometry and the grades from the saved SVG files alone, on 160 cards of
 three series. test/solutions.py solves 60 saved cards with a solver of its own, and checks that each
 key is the most telling. slow/thousand.sh runs each on a thousand cards, in about ten minutes.
+test/shelf.py checks the skips against a plain model, on walks that are mismeasured by about the limit,
+and times a shelf of 2,000 lines.
