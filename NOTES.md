@@ -1,7 +1,12 @@
 # Notes
 
 ## Open questions about the spec
-None.
+- **What should a box that begins with `#` do?** Its lines are meant to begin with its text, but they'd
+  then be comments, and its cards would be dealt again, against rules 10 and 11. For now such a line
+  gets a backslash in front, as in `\#3 1-007: …`, and is listed as `#3 1-007`.
+- **May a name have a colon?** A name used to end at the first colon, but a box keeps its punctuation.
+  For now it may, if its last word is a card's name, as in `Box 2: birds 1-007`. A box that has a colon
+  and then the steps of a walk is refused, since its lines would look like two that had run together.
 
 ## Rules that must always hold
 1. Every figure uses all seven pieces, each once.
@@ -19,6 +24,7 @@ None.
 11. Every card listed as saved is on the shelf, and no failed save or power cut loses or damages a
     line there.
 12. A series and number give the same card and key, with or without a shelf.
+13. A box never changes a card, a key or a file's name.
 
 ## Other rules
 - The "earlier" figures are those with lower numbers in the same series. Two series may share a figure.
@@ -61,3 +67,14 @@ None.
 - The shelf is replaced whole for each card, so its folder has to be writable too. A symbolic link to
   it is followed, unless the link is in the cards' folder and leads out of it, which is refused. Another
   hard link to it keeps the old lines.
+- A card is skipped silently if the last word of any matching line's name is the card's own name.
+- A line that's added with `--box` begins with the box's text, a space and the card's own name. A blank
+  text is refused with 2, before anything is saved, and so is `--box` without `--shelf`.
+- In a box's text, a tab, a line break, any other kind of space or a byte order mark counts as a space.
+  Those at its ends are dropped, and a run becomes one. The text may begin with a dash. Bytes that
+  aren't UTF-8 become U+FFFD.
+- A name runs to its line's last colon if the word before that is a card's name, which is digits, a
+  hyphen and digits. But two lines that have run together are still a bad line. They're told by a walk
+  after an earlier colon: steps in two directions, each followed by a comma.
+- A name that begins with backslashes and then `#` loses one backslash as it's read. So a box like
+  that gains one as it's written, just as a box that begins with `#` does.
