@@ -34,6 +34,9 @@ pub fn Shelf.parse(contents: [u8]) -> Shelf {
   Shelf { entries }
 }
 
+// A name's words are one space apart.
+fn last_word(name: Str) -> Str { name.cut_last(' ').1 else name }
+
 // Whether a card's figure is on the shelf, and under which name.
 pub type Finding = absent | as_itself | as_another(Text)
 
@@ -48,7 +51,7 @@ pub fn Shelf.find(self, card: Card) -> Finding {
   names =
     @entries.filter(entry => entry.walk.pairs_with(card.puzzle.silhouette)).map(entry => entry.name)
   first = names.first() else return :absent
-  if names.has(card.name()) { :as_itself } else { :as_another(first) }
+  if names.any(name => last_word(name) == card.name()) { :as_itself } else { :as_another(first) }
 }
 
 // Lines are measured on a card of this size, in millimeters, whatever size was printed.

@@ -51,6 +51,15 @@ test "a figure is found by its walk, under its own name or else the first" {
   expect Shelf.parse("B: {square}\n1-007 : {square}").find(card) == :as_itself
 }
 
+test "a card is there as itself if its own name is the last word of a matching line's" {
+  card = square_card()
+  expect Shelf.parse("B: {square}\nBlue box\t1-007 : {square}").find(card) == :as_itself
+  expect Shelf.parse("Blue box 1-007: {triangle}\nB: {square}").find(card) == :as_another("B")
+  for name in ["Blue box 11-007", "1-007 copy", "Blue box1-007", "Box 1-0071", "1-007 2-019"] {
+    expect Shelf.parse("{name}: {square}").find(card) == :as_another(name)
+  }
+}
+
 test "a line goes after what was there, and an unfinished one first gets a line end" {
   for (before, after) in [
     ("", "new\n"),
