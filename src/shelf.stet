@@ -13,8 +13,27 @@ pub fn Shelf.new() -> Shelf { Shelf { entries: [] } }
 // Lines are counted from 1, with the blank ones and the comments.
 pub data BadLine { number: Int, problem: Text }
 
+// A name's words are one space apart.
+fn last_word(name: Str) -> Str { name.cut_last(' ').1 else name }
+
+fn is_card_name(word: Str) -> Bool {
+  (seed, some(number)) = word.cut('-') else return false
+  [seed, number].all(part => not part.is_empty() and part.bytes.all(byte => byte.is_digit()))
+}
+
+// Two lines that have run together would otherwise pass for one, and the first figure would be
+// lost.
+fn has_a_line_in_it(name: Str) -> Bool { name.cut(':').1 is some(rest) and walk.appears_in(rest) }
+
+// A name ends at the first colon, unless it's a box's text and a card's name.
+fn cut_after_name(line: Str) -> (Str, Str?) {
+  (name, steps) = line.cut_last(':')
+  is_boxed = name.words().last() is some(word) and is_card_name(word) and not has_a_line_in_it(name)
+  if is_boxed { (name, steps) } else { line.cut(':') }
+}
+
 fn Entry.parse(line: Str, number: Int) -> Entry {
-  (written_name, some(steps)) = line.cut(':')
+  (written_name, some(steps)) = cut_after_name(line)
     else fail BadLine { number, problem: "there's no colon after a name" }
   name = written_name.words().list().join(" ")
   if name.is_empty() { fail BadLine { number, problem: "the name is empty" } }
@@ -33,9 +52,6 @@ pub fn Shelf.parse(contents: [u8]) -> Shelf {
 
   Shelf { entries }
 }
-
-// A name's words are one space apart.
-fn last_word(name: Str) -> Str { name.cut_last(' ').1 else name }
 
 // Whether a card's figure is on the shelf, and under which name.
 pub type Finding = absent | as_itself | as_another(Text)

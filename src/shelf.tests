@@ -42,6 +42,27 @@ test "the first bad line is refused by its number, and says what's wrong" {
   }
 }
 
+test "a name may have colons if it ends in a card's name" {
+  name = each("Box 2: birds 1-007", ": 0-1234", "A:B:: 12-001", "Fiction: N 1, N 2, N 3 1-007")
+  expect names_on("{name} : {square}") == [name]
+}
+
+fn problem_with(line: Str) -> Text {
+  _ = Shelf.parse(line) catch e { return e.problem }
+  panic("{line} was accepted")
+}
+
+test "any other name ends at the first colon" {
+  name = each("A: 1-007 copy", "A:1-007", "A: 1-", "A: -007", "A: x-007", "A: 1-0-7", "1-007:")
+  expect problem_with("{name}: {square}").starts_with("step 1 ")
+}
+
+test "two lines that have run together are refused, and don't pass for one" {
+  first = each("Old house: {triangle}", "1-006: {square}", "Box 2: birds 1-006: {square}")
+  second = each("1-007", "Blue box 1-007", "Box 2: birds 1-007")
+  expect Shelf.parse("{first}{each("", " ", "\r")}{second}: {square}") fails BadLine { .. }
+}
+
 test "a figure is found by its walk, under its own name or else the first" {
   card = square_card()
   expect Shelf.parse("").find(card) == :absent

@@ -116,6 +116,19 @@ pub fn Walk.parse(text: Str) -> Walk {
   walk
 }
 
+// Whether the text has steps in two directions, each followed by a comma. A walk round any figure
+// does, whatever has been joined to its end.
+pub fn appears_in(text: Str) -> Bool {
+  (some_steps, some(_)) = text.cut_last(',') else return false
+  var directions = Set<Direction>()
+  for piece in some_steps.split(',') {
+    step = Step.parse(piece, 1) catch _ { continue }
+    directions.add(step.direction)
+  }
+
+  directions.size >= 2
+}
+
 // Whether a × x is more than b × y.
 fn is_more(a: Integer, x: Surd, b: Integer, y: Surd) -> Bool {
   claim result == surd.is_positive(
