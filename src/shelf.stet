@@ -1,5 +1,6 @@
 // The library's cards, as a text file with a name and a walk on each line.
 import io
+import unicode
 import ./pieces
 import ./series { Card }
 import ./walk { BadWalk, Walk }
@@ -32,10 +33,21 @@ fn cut_after_name(line: Str) -> (Str, Str?) {
   if is_boxed { (name, steps) } else { line.cut(':') }
 }
 
+// A name like this is written after one more backslash, so that its line isn't a comment.
+fn needs_backslash(name: Str) -> Bool { name.trim_start_chars("\\").starts_with("#") }
+
+fn escaped(name: Str) -> Text {
+  if needs_backslash(name) { "\\{name}" } else { name }
+}
+
+fn unescaped(name: Str) -> Str {
+  if needs_backslash(name) { name.trim_prefix("\\") } else { name }
+}
+
 fn Entry.parse(line: Str, number: Int) -> Entry {
   (written_name, some(steps)) = cut_after_name(line)
     else fail BadLine { number, problem: "there's no colon after a name" }
-  name = written_name.words().list().join(" ")
+  name = unescaped(written_name.trim()).words().list().join(" ")
   if name.is_empty() { fail BadLine { number, problem: "the name is empty" } }
   walk = Walk.parse(steps) catch BadWalk(e) { fail BadLine { number, problem: e.message() } }
   Entry { name, walk }
@@ -70,21 +82,39 @@ pub fn Shelf.find(self, card: Card) -> Finding {
   if names.any(name => last_word(name) == card.name()) { :as_itself } else { :as_another(first) }
 }
 
+const byte_order_mark = "\u{feff}"
+
+// What's written on a box's lid, as words that are one space apart.
+pub type Label { text: Text }
+
+pub table BadLabel | problem: LogLine {
+  blank            | "can't be empty or all spaces"
+  like_a_line      | "can't have a colon and then the steps of a walk, as a line of the shelf does"
+}
+
+pub fn Label.parse(text: Str) -> Label {
+  if text.is_blank() { fail BadLabel.blank }
+
+  // A byte order mark would be dropped from a shelf's first line, and might uncover a # there.
+  tidied = unicode.words(text.replace(byte_order_mark, " ")).join(" ")
+  if has_a_line_in_it(tidied) { fail BadLabel.like_a_line }
+  Label { text: tidied }
+}
+
 // Lines are measured on a card of this size, in millimeters, whatever size was printed.
 const measured_size = 80.0
 
 // Walks the silhouette as the card shows it, with N at the top.
-fn line_for(card: Card) -> Text {
+fn line_for(card: Card, box: Label? = none) -> Text {
   upright = card.puzzle.pose.down.turn_to(:south)
   steps = card.puzzle.silhouette.sides.map(side => {
     length = side.length().to_float() * measured_size / pieces.square_side.to_float()
     "{walk.compass_point(side.direction.turned(upright))} {length.to_fixed(1)}"
   })
 
-  "{card.name()}: {steps.join(", ")}"
+  name = if box is some(label) { "{label.text} {card.name()}" } else { card.name() }
+  "{escaped(name)}: {steps.join(", ")}"
 }
-
-const byte_order_mark = "\u{feff}"
 
 fn with_line(contents: [u8], line: Str) -> List<u8> {
   claim result.starts_with(contents)
@@ -93,7 +123,7 @@ fn with_line(contents: [u8], line: Str) -> List<u8> {
   concat([contents, if is_finished { "" } else { "\n" }, line, "\n"])
 }
 
-pub fn Shelf.add(edit self, card: Card, path: Path) {
+pub fn Shelf.add(edit self, card: Card, path: Path, box: Label? = none) {
   claim every other: Card {
     if (old self).holds(other) { @holds(other) }
   }
@@ -103,7 +133,7 @@ pub fn Shelf.add(edit self, card: Card, path: Path) {
   claim if succeeds { io.update returned _ }
 
   // The line is read back with its rounding, so that it counts just as it will in a later run.
-  line = line_for(card)
+  line = line_for(card, box)
   entry = Entry.parse(line, 1) catch _ { panic("a card's own line can be read") }
 
   // The file is replaced whole, since an append that's cut short would leave half a line.

@@ -106,6 +106,70 @@ test "any card's line has its name, and is found again however the figure lies" 
   expect owned.find(Card(4, 1, image)) == :as_another("3-1234")
 }
 
+fn name_written_for(box: Str) -> Text { line_for(square_card(), Label.parse(box)).cut_last(':').0 }
+
+test "a line begins with its box's words, one space apart, and then the card's name" {
+  for (box, name) in [
+    ("Blue box", "Blue box 1-007"),
+    ("  Zoë's   tin (spring, 2027) ", "Zoë's tin (spring, 2027) 1-007"),
+    ("Box #2: birds", "Box #2: birds 1-007"),
+    (`\o/`, `\o/ 1-007`),
+    ("\u{feff}Top\r\nleft\tdrawer\u{a0}\u{2028}B\n", "Top left drawer B 1-007"),
+  ] {
+    expect name_written_for(box) == name
+  }
+}
+
+test "a box that begins with # gets a backslash, so that its line isn't a comment" {
+  expect name_written_for(each("#3", " #3", "\u{feff}#3")) == `\#3 1-007`
+  expect name_written_for(`\#3`) == `\\#3 1-007`
+  for (written, name) in [(` \#3 1-007`, "#3 1-007"), (`\\#3`, `\#3`), (`\o/`, `\o/`)] {
+    expect names_on("{written}: {square}") == [name]
+  }
+}
+
+test "a card's line that has been commented out stays a comment" {
+  line = line_for(square_card(), Label.parse(each("Blue box", "3", "#3", "Box 2: birds")))
+  expect names_on("{each("#", "# ")}{line}") == []
+}
+
+test "a box is refused if it's blank, or would make its line look like two" {
+  expect Label.parse(each("", "   ", "\t\r\n", "\u{a0}\u{3000}", "\u{feff}")) fails :blank
+  expect Label.parse(each("A: {triangle}", "A: {square}\nB", "A: B: {square}")) fails :like_a_line
+}
+
+// The parts of a box's text that a shelf could mistake for something else.
+table Scrap  | text: Str {
+  word       | "Zoë"
+  space      | " "
+  line_feed  | "\n"
+  return_key | "\r"
+  mark       | "\u{feff}"
+  hash       | "#"
+  backslash  | `\`
+  colon      | ":"
+  comma      | ","
+  card_name  | "2-019"
+  north      | "N 8,"
+  east       | "E 8,"
+}
+
+test "whatever the box, its line is read back as one card, under the box's words" (
+  scraps: List<Scrap>,
+) {
+  text = scraps.map(scrap => scrap.text).join("")
+  words = text.replace("\u{feff}", " ").words().list()
+  box = Label.parse(text) catch e {
+    expect if e == :blank { words.is_empty() } else { text.has(':') and text.count(" 8,") >= 2 }
+    return
+  }
+
+  card = square_card()
+  contents = with_line("", line_for(card, box))
+  expect names_on(contents) == ["{words.join(" ")} 1-007"]
+  expect Shelf.parse(contents).find(card) == :as_itself
+}
+
 test "an edit since the shelf was read stays"
     with Fs, Disk, FileInfo, FileControl = FakeDisk.new() {
   var owned = Shelf()
