@@ -4,7 +4,7 @@ import system
 import ./drawing { Millimeters }
 import ./rating { Grade }
 import ./series { Card, Number, RanOut, Series }
-import ./shelf { BadLine, Shelf }
+import ./shelf { BadLine, Label, Shelf }
 
 // Nothing is removed or renamed, and each file is saved whole.
 claim never uses files except [io.read, io.make_folders, io.save, io.update]
@@ -20,7 +20,8 @@ data Options {
   grade: Grade?,                   // keep only the cards of this grade
   size: Millimeters = usual_size,  // the side of the square that the pieces make
   shelf: cli.File?,                // skip the figures in this file, and add the new cards to it
-}
+  box: cli.AnyText?,               // say on the shelf that the new cards go in this box
+} where box is none or shelf is not none, "--box needs --shelf"
 
 type Seed = Int where it >= 0
 
@@ -31,11 +32,17 @@ Options is cli.Cli {
   first as "--first",
   grade as "--grade",
   size as "--size MM",
-  shelf as "--shelf FILE"
+  shelf as "--shelf FILE",
+  box as "--box TEXT"
 }
 
 fn Options.wants(self, card: Card) -> Bool {
   card.number >= @first and (@grade is none or @grade == card.puzzle.exposure.grade())
+}
+
+fn Options.label(self) -> Label? {
+  typed = try @box
+  Label.parse(system.raw_name_bytes(typed.text()).utf8_lossy())
 }
 
 // A name always means the same page, so that one run can't spoil another's cards.
@@ -75,7 +82,7 @@ fn save_card(folder: Path, card: Card, size: Millimeters) {
   io.save(page_path(folder, "card", card, size), drawing.puzzle_side(card, size))
 }
 
-fn make_cards(options: Options, take owned: Shelf, attempts: Size) {
+fn make_cards(options: Options, take owned: Shelf, box: Label?, attempts: Size) {
   // A run saves only what its one series has just dealt, and lists a card only once that's saved
   // and shelved.
   claim Series.new.calls.size <= 1
@@ -84,7 +91,7 @@ fn make_cards(options: Options, take owned: Shelf, attempts: Size) {
     (last save_card(_, card, size) returned _
         and line == summary(card, size)
         and (options.shelf is none
-          or (last Shelf.add(_, shelved, _) returned _ and identical(shelved, card))))
+          or (last Shelf.add(_, shelved, _, _) returned _ and identical(shelved, card))))
       or (last Shelf.find(_, skipped) returned :as_another(name)
         and line == skip_notice(skipped, name))
   }
@@ -103,7 +110,7 @@ fn make_cards(options: Options, take owned: Shelf, attempts: Size) {
 
   // No card is saved if its figure was on the shelf, and none is shelved until it's saved.
   claim before save_card(_, card, _) { not owned.holds(card) }
-  claim before Shelf.add(_, card, _) {
+  claim before Shelf.add(_, card, _, _) {
     last save_card(_, saved_card, _) returned _ and identical(saved_card, card)
   }
 
@@ -127,7 +134,7 @@ fn make_cards(options: Options, take owned: Shelf, attempts: Size) {
       :as_another(name) => Console.print(skip_notice(card, name))
       :absent => {
         save_card(folder, card, options.size)
-        if options.shelf is some(file) { owned.add(card, file.path()) }
+        if options.shelf is some(file) { owned.add(card, file.path(), box) }
         Console.print(summary(card, options.size))
         saved += 1
       }
@@ -151,6 +158,10 @@ fn warn_if_too_large(page: drawing.PageSize) {
 // `attempts` is how many searches a card gets before its series ends.
 fn run(attempts: Size) -> u8 {
   options = cli.read<Options>("tangram") catch e { return cli.report(e) }
+  box = options.label() catch e {
+    return cli.report(cli.invalid("tangram", "--box {e.problem}"))
+  }
+
   var owned = Shelf()
   if options.shelf is some(file) {
     owned = Shelf.parse(io.read(file.path())) catch e {
@@ -163,7 +174,7 @@ fn run(attempts: Size) -> u8 {
   }
 
   warn_if_too_large(drawing.page_size(options.size))
-  make_cards(options, owned, attempts) catch e {
+  make_cards(options, owned, box, attempts) catch e {
     return match e {
       io.Error(reason) => io.report(1, "tangram: {reason}")
       RanOut(end) => io.report(

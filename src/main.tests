@@ -443,6 +443,92 @@ test "a card's line is in millimeters on an 80 mm card, after what was there" wi
   })
 }
 
+test "a skipped card is listed with the box that its figure went in" with scenarios {
+  set_time_limit(240s)
+  with_tool(() => {
+    write_file("shelf.txt", "")
+    expect listing_with_shelf(`deck --box "Blue box" --first 7 -n 1`)
+      == ["card-1-007.svg  hard    exposed edges  8, corners  4"]
+    expect saved("shelf.txt")
+      == "Blue box 1-007: NW 23.4, N 40.0, NW 56.6, SW 56.6, S 40.0, SW 23.4, E 113.1\n"
+    expect listing_with_shelf(`deck --box "  Zoë's   tin (spring, 2027) " --first 7 -n 1`)
+      == ["card-1-008.svg  expert  exposed edges  8, corners  3"]
+    expect listing_with_shelf("deck --series 2 --first 18 -n 2") == [
+      "card-2-018.svg  easy    exposed edges 11, corners  5",
+      "skipped 2-019: on the shelf as Blue box 1-007",
+      "card-2-020.svg  expert  exposed edges  8, corners  3",
+    ]
+
+    expect listing_with_shelf(`deck --box "Red box" --series 3 --first 27 -n 2`) == [
+      "card-3-027.svg  hard    exposed edges  9, corners  4",
+      "skipped 3-028: on the shelf as Zoë's tin (spring, 2027) 1-008",
+      "card-3-029.svg  easy    exposed edges 11, corners  6",
+    ]
+
+    expect listing_with_shelf("deck --first 6 -n 2") == [
+      "card-1-006.svg  medium  exposed edges 10, corners  4",
+      "card-1-009.svg  easy    exposed edges 12, corners  6",
+    ]
+
+    expect names_on_shelf().join("; ")
+      == "Blue box 1-007; Zoë's tin (spring, 2027) 1-008; 2-018; 2-020; "
+        + "Red box 3-027; Red box 3-029; 1-006; 1-009"
+  })
+}
+
+test "a card is skipped silently only if a matching name ends in its own" with scenarios {
+  set_time_limit(120s)
+  with_tool(() => {
+    house = "E 57, NW 12, N 20, NW 28, SW 28, S 20, SW 12"
+    barn = "NE 28, N 40, NW 57, SW 57, S 40, SW 28, E 80"
+    write_file(
+      "shelf.txt",
+      "Blue box 11-007: {house}\n1-007 copy: {house}\n"
+        + "Old barn: {barn}\nTop drawer 1-008: {barn}\n",
+    )
+
+    expect listing_with_shelf("deck --box Attic --first 7 -n 1") == [
+      "skipped 1-007: on the shelf as Blue box 11-007",
+      "card-1-009.svg  easy    exposed edges 12, corners  6",
+    ]
+  })
+}
+
+test "no box changes a card, a key or a file's name, or hides a card's line" with scenarios {
+  set_time_limit(120s)
+  with_tool(() => {
+    plain = run_command("plain {two_cards}")
+    for at, box in ["Blue box", "#3", "Box 2: birds", "-- spare --", "../up", "2-002", "A\n#B"] {
+      write_file("shelf.txt", "")
+      expect run_command("deck{at} --series 2 -n 1 --shelf shelf.txt --box '{box}'").stdout
+          + run_command("deck{at} --series 2 -n 1 --shelf shelf.txt").stdout
+        == plain.stdout
+      expect files_in("deck{at}") == files_in("plain")
+    }
+  })
+}
+
+test "a bad box, or one without a shelf, is refused before anything is saved" with scenarios {
+  with_tool(() => {
+    write_file("shelf.txt", "")
+    for (options, problem) in [
+      ("--shelf shelf.txt --box ''", "can't be empty or all spaces"),
+      ("--shelf shelf.txt --box '   '", "can't be empty or all spaces"),
+      (
+        "--shelf shelf.txt --box 'A: E 10, N 10, SW 14'",
+        "can't have a colon and then the steps of a walk, as a line of the shelf does",
+      ),
+      ("--box 'Blue box'", "needs --shelf"),
+    ] {
+      outcome = run_command("deck {options}")
+      expect (outcome.exit_code, outcome.stdout) == (2, "")
+      expect outcome.stderr.starts_with("tangram: --box {problem}")
+    }
+
+    expect not main_host().edit_disk(disk => disk.is_folder("deck")) and saved("shelf.txt") == ""
+  })
+}
+
 // It's longer than a page, and its last line is unfinished.
 fn old_shelf() -> Text { "# Bought\r\n".repeat(200) + "Box: N 8, E 8, S 8, W 8" }
 
