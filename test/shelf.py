@@ -20,8 +20,9 @@ from deck import area, polygons, sides
 POINTS = ["E", "NE", "N", "NW", "W", "SW", "S", "SE"]
 
 
-def run(folder, options, shelf=None):
+def run(folder, options, shelf=None, box=None):
     command = [os.environ["PROGRAM"], folder, *options.split(), *(["--shelf", shelf] if shelf else [])]
+    command += ["--box", box] if box else []
     return subprocess.check_output(command, text=True).splitlines()
 
 
@@ -34,7 +35,7 @@ def walk_on(card):
 
 
 def parse(line):
-    name, steps = line.split(":")
+    name, steps = line.rsplit(":", 1)
     return name, [(POINTS.index(point), float(length)) for point, length in map(str.split, steps.split(","))]
 
 
@@ -85,11 +86,11 @@ def mismeasured(figure, rng):
     return rng.choice([walk, backward(walk)])
 
 
-def check_run(plain, figures, entries, count):
+def check_run(plain, figures, entries, count, box):
     """Runs series 1 with a shelf of these entries. `plain` is its listing with no shelf."""
     before = "".join(written(name, walk) for name, walk in entries)
     Path("shelf").write_text(before)
-    listing = run("deck", f"-n {count}", "shelf")
+    listing = run("deck", f"-n {count}", "shelf", box)
     after = Path("shelf").read_text()
     assert after.startswith(before)
     added = [parse(line) for line in after[len(before):].splitlines()]
@@ -103,28 +104,42 @@ def check_run(plain, figures, entries, count):
         if not matches:
             expected.append(line)
             entries.append(added.pop(0))
-            check_saved(name, figure, entries[-1])
-        elif name not in matches:
+            check_saved(name, figure, entries[-1], box)
+        elif name not in [other.split()[-1] for other in matches]:
             expected.append(f"skipped {name}: on the shelf as {matches[0]}")
     assert not added and listing == expected, (listing, expected)
     return listing
 
 
-def check_saved(name, figure, entry):
-    assert entry[0] == name and [way for way, _ in entry[1]] == [way for way, _ in figure], entry
+def check_saved(name, figure, entry, box):
+    assert entry[0] == " ".join([*(box or "").split(), name]), entry
+    assert [way for way, _ in entry[1]] == [way for way, _ in figure], entry
     assert all(abs(a[1] - b[1]) < 0.07 for a, b in zip(figure, entry[1])), entry
     for page in (f"card-{name}.svg", f"key-{name}.svg"):
         assert Path("deck", page).read_bytes() == Path("plain", page).read_bytes(), page
 
 
-def check_near_misses(plain, figures, rng):
+def check_near_misses(plain, figures, rng, box):
     entries = [
-        (rng.choice([name, f"Bought {name} {copy}", f"Gift {name} {copy}"]), mismeasured(figure, rng))
+        (
+            rng.choice([name, f"Box {copy}: {name}", f"Bought {name} {copy}", f"Gift {copy}{name}"]),
+            mismeasured(figure, rng),
+        )
         for name, figure in list(figures.items())[:30] for copy in range(2)
     ]
     rng.shuffle(entries)
-    listing = check_run(plain, figures, entries, 18)
+    listing = check_run(plain, figures, entries, 18, box)
     assert sum(line.startswith("skipped") for line in listing) >= 3
+
+
+def check_odd_boxes():
+    """The last is about the longest argument that Linux passes on."""
+    long = "#: " + "N 1, " * 26_000 + "end"
+    for box, listed in [("#3", "#3"), (b"Caf\xe9", "Caf\ufffd"), (long, long)]:
+        Path("odd").write_text("")
+        run("boxed", "--first 7 -n 1", "odd", box)
+        listing = run("boxed", "--series 2 --first 19 -n 1", "odd")
+        assert listing[0] == f"skipped 2-019: on the shelf as {listed} 1-007", listing[0][:80]
 
 
 def check_runs_add_up():
@@ -154,7 +169,7 @@ def check_speed(figures, rng):
         figure = rng.choice(firsts)
         walk = mismeasured(figure, rng)
         if misfit(figure, walk) > 0.02:
-            lines.append(written(f"Card {len(lines)}", walk))
+            lines.append(written(f"Box 2: birds, mostly 9-{len(lines):03}", walk))
     extras = []
     for _ in range(3):
         Path("large").write_text("".join(lines))
@@ -168,8 +183,9 @@ def main():
     plain = run("plain", "-n 50")
     figures = {f"1-{number:03}": walk_on(f"plain/card-1-{number:03}.svg") for number in range(1, 51)}
     rng = random.Random(1)
-    for _ in range(2):
-        check_near_misses(plain, figures, rng)
+    for box in [None, "  Box 2:  birds, (mostly) "]:
+        check_near_misses(plain, figures, rng, box)
+    check_odd_boxes()
     check_runs_add_up()
     check_a_line_counts_at_once()
     check_speed(figures, rng)
