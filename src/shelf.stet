@@ -15,7 +15,12 @@ pub fn Shelf.new() -> Shelf { Shelf { entries: [] } }
 pub data BadLine { number: Int, problem: Text }
 
 // A name's words are one space apart.
-fn last_word(name: Str) -> Str { name.cut_last(' ').1 else name }
+fn last_word(name: Str) -> Str {
+  claim name.ends_with(result) and not result.has(' ')
+  claim result.size == name.size or name[name.size - result.size - 1] == ' '
+
+  name.cut_last(' ').1 else name
+}
 
 fn is_card_name(word: Str) -> Bool {
   (seed, some(number)) = word.cut('-') else return false
@@ -75,6 +80,9 @@ pub spec fn Shelf.holds(self, card: Card) -> Bool {
 
 pub fn Shelf.find(self, card: Card) -> Finding {
   claim (result is :absent) == not @holds(card)
+  claim (result is :as_itself) == any entry in @entries {
+    entry.walk.goes_round(card.puzzle.silhouette) and last_word(entry.name) == card.name()
+  }
 
   names =
     @entries.filter(entry => entry.walk.pairs_with(card.puzzle.silhouette)).map(entry => entry.name)
