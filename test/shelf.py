@@ -137,9 +137,9 @@ def check_odd_boxes():
     long = "#: " + "N 1, " * 26_000 + "end"
     for box, listed in [("#3", "#3"), (b"Caf\xe9", "Caf\ufffd"), (long, long)]:
         Path("odd").write_text("")
-        run("boxed", "--first 7 -n 1", "odd", box)
-        listing = run("boxed", "--series 2 --first 19 -n 1", "odd")
-        assert listing[0] == f"skipped 2-019: on the shelf as {listed} 1-007", listing[0][:80]
+        run("boxed", "--series 18 --first 8 -n 1", "odd", box)
+        listing = run("boxed", "--series 8 --first 3 -n 1", "odd")
+        assert listing[0] == f"skipped 8-003: on the shelf as {listed} 18-008", listing[0][:80]
 
 
 def check_runs_add_up():
