@@ -41,12 +41,28 @@ each card that it saves, so the same command next month gives the next new cards
 **Only one run at a time may use a shelf.** Two at once could both deal the same figure.
 
 A skipped card doesn't count toward `-n`, and the others keep their numbers. It's listed as below,
-unless it's on the shelf under its own name:
+unless it's on the shelf under a name whose last word is its own, as in `1-007` or `Blue box 1-007`:
 
     skipped 2-019: on the shelf as 1-007
 
 A figure is on the shelf if, turned or flipped, it has the same corners as some line's walk, and each
 side's share of the way round is within 0.02 of the walk's. Names and units don't matter.
+
+### Saying which box a card went in
+Give `--box` what's written on the lid. Each line that the run adds then begins with it:
+
+    tmp/main deck --shelf shelf.txt --box "Blue box"
+
+    Blue box 1-007: NW 23.4, N 40.0, NW 56.6, SW 56.6, S 40.0, SW 23.4, E 113.1
+
+So a later run tells you where to fetch the card:
+
+    skipped 2-019: on the shelf as Blue box 1-007
+
+The text keeps its capitals, digits, accents and punctuation, and loses only its extra spaces. If it
+begins with `#`, its lines get a backslash in front, as in `\#3 1-007`, so that they aren't comments.
+The run saves nothing and exits with 2 if there's no `--shelf`, if the text is blank, or if it has a
+colon and then the steps of a walk, which would look like two lines run together.
 
 ### Entering a bought card
 Lay the card with any side running across, and call the top N. Start at any corner and go either way
@@ -110,7 +126,8 @@ Proved, in exact coordinates of the form a + b√2:
 - **The shelf.** A figure pairs with a walk just when it can be turned or flipped so that, from some
   corner and going some way round, each side runs as the walk's does and has its share to within 0.02,
   exactly. No card is saved that pairs with a walk that was read from the shelf. A card is shelved only
-  once it's saved, and listed as saved only once the shelf's update has succeeded. Reading the walks
+  once it's saved, and listed as saved only once the shelf's update has succeeded. A card is found under
+  its own name just when that's the last word of a matching line's name. Reading the names and walks
   from the file, and what the update writes, are only tested.
 - **The comparisons** that fit pieces together are exact, in all eight directions.
 
@@ -135,6 +152,8 @@ tested. So are these:
 - Two runs never save different pages under one name.
 - A card's line on the shelf walks its silhouette as the card shows it, and counts at once. A card and
   its key are the same with or without a shelf.
+- A box changes no card, key or file's name. Whatever punctuation it has, its lines are read back
+  under its own words.
 - A full disk, a disk fault or a power cut at any step leaves the shelf's old bytes and whole new
   lines, with one for each card that was listed.
 
@@ -142,4 +161,4 @@ test/deck.py rechecks the geometry and the grades from the saved SVG files alone
 three series. test/solutions.py solves 60 saved cards with a solver of its own, and checks that each
 key is the most telling. slow/thousand.sh runs each on a thousand cards, in about ten minutes.
 test/shelf.py checks the skips against a plain model, on walks that are mismeasured by about the limit,
-and times a shelf of 2,000 lines.
+with and without a box, and times a shelf of 2,000 lines.
