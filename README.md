@@ -113,36 +113,43 @@ Proved, in exact coordinates of the form a + b√2:
   that aren't neighbors stay at least a quarter of a small triangle's short edge apart.
 - **No repeats.** A series never deals an outline that's an earlier one moved, flipped or turned by
   any multiple of 45 degrees. Only such copies are taken for repeats.
-- **The grades.** A puzzle's silhouette, counts and pose are worked out from its own figure, and a
-  figure with more clues never gets a harder grade. Counting the clues is only tested.
-- **The keys.** No solution that the solver finds is more telling than a card's key. If none is more
-  telling than the figure that the search laid, that's the key. A key that replaces it is checked, on
-  every card, to have just the same outline. That the solver finds every solution is only tested.
-- **A run.** Each card that it saves was dealt by the series that was asked for, has the grade that
-  was asked for, and doesn't come before `--first`. They're saved in order, and none twice. A card's
-  key is saved first, then its puzzle side, and only then is it listed. If the run succeeds, no save
-  failed, and it saved as many cards as were asked for. That it skips only what's on the shelf, and
-  that each page has a name of its own, is only tested.
-- **The shelf.** A figure pairs with a walk just when it can be turned or flipped so that, from some
-  corner and going some way round, each side runs as the walk's does and has its share to within 0.02,
-  exactly. No card is saved that pairs with a walk that was read from the shelf. A card is shelved only
-  once it's saved, and listed as saved only once the shelf's update has succeeded. A card is found under
-  its own name just when that's the last word of a matching line's name. Reading the names and walks
-  from the file, and what the update writes, are only tested.
+- **The grades.** A card's silhouette, its counts and the way up that it stands all come from its own
+  figure. A figure with more clues never gets a harder grade.
+- **The keys.** No solution that the program finds is more telling than a card's key. If none beats
+  the way that the pieces were first laid, that's the key. Any other key is checked, on every card, to
+  have just the same outline.
+- **A run.** It saves cards from one series, in order, and none twice. Each has the grade that was
+  asked for, and doesn't come before `--first`. A card's key is saved first, then its puzzle side, and
+  only then is it listed. A run that ends without an error has saved as many cards as were asked for,
+  and no save failed.
+- **The shelf.** A figure matches a line just when, turned or flipped, it has the same corners as the
+  line's walk, and each side's share of the way round is within 0.02 of the walk's. No card is saved
+  that matches a line that the run read when it began. A card goes on the shelf only once it's saved,
+  and is listed as saved only after that.
+- **Silent skips.** A card counts as being on the shelf under its own name just when that's the last
+  word of a matching line's name.
 - **The comparisons** that fit pieces together are exact, in all eight directions.
 
 Overlaps, joins, holes, slits, necks and repeats are checked on every figure as it's made, and one
 that fails is dropped. What's proved is that those checks let nothing bad through, and that no figure
-gets around them. The proofs don't say that the search finds anything, or that it never panics. That
-coordinates stay in range, and that a border has no loose ends, is checked at run time.
+gets around them. The proofs don't say that the search finds anything, or that it never crashes. That
+coordinates stay in range, and that an outline has no loose ends, is checked as the program runs.
 
-The proofs stop where exact coordinates become floating point, so all that's on a page is only
-tested. So are these:
+The rules above rely on these jobs, which are only tested:
+- Counting the clues, and finding every solution of a silhouette.
+- Drawing the pages, since the proofs stop where exact coordinates become floating point.
+- Reading the options and the shelf's lines, handing them to the run, and giving the exit code.
+- Writing the right line, with its box, to the shelf that was named.
+
+These are only tested too:
+- `--series` picks the series, and a series and number always give the same card.
+- A run skips only what's on the shelf. It lists each skip that isn't silent, with the name of the
+  first line that matches, and so with the right box.
 - The card, the key and the set match in size and print at the size that's asked for, each figure
   fits inside its border, and the puzzle side has nothing but the one shape and its captions.
 - The grades and counts, as listed and as printed, are those of the pieces in the key.
-- The solver finds any figure from its outline, wherever along their edges the pieces meet. So a
-  silhouette gets the same grade and counts however it's laid, turned or flipped.
+- A silhouette gets the same grade and counts however it's laid, turned or flipped, and wherever along
+  their edges its pieces meet.
 - The search finds figures of every grade. Series 1 keeps its first 120 silhouettes, and series 0 its
   first 32, each in its place on the page.
 - A run that's stopped by a failed save or a power cut leaves each card, key and set whole, and no
