@@ -45,3 +45,52 @@ None of these is called a bug, since each is documented or falls outside what wa
 7. **The shelf may not be safe from a power cut on a USB stick.** It's replaced by a rename, and
    `stet doc io.save` says that on FAT or exFAT a power cut then can lose both the old file and the
    new. This wasn't tried.
+
+## 2027-01-07, of 64373fc
+**No bug was found.** The code is the same as in the review above, so this one looked elsewhere.
+
+### What was tried
+- **The printed page.** Sixteen cards, their keys and the set were looked at in Chromium, as were the
+  captions of the largest series. Printed to a Letter PDF at sizes 60, 80, 82 and 83, a card came out
+  on one page, within 0.1% of its size.
+- **Options and paths.** Numbers at and past their limits, options that are repeated or in another
+  order, odd folder names, `..`, linked folders, a folder or a link where a page should go, and closed
+  or full output.
+- **Failing disks, in the built program.** Each file operation of a two-card run was made to fail in
+  turn, in 257 runs. No page or shelf line was damaged, every listed card was on the shelf, and the
+  next run always worked.
+- **Unseen characters in a box.** Each of 134 controls, spaces and marks, alone and around a `#`, was
+  refused as blank or read back from the shelf. No line became a comment.
+- **Rulers.** 100 cards were entered to the nearest millimeter, eighth of an inch, half centimeter and
+  centimeter. All were skipped, but for nine walks from the two coarsest rulers that didn't close.
+- **More series.** 7,200 cards of series 1000 to 1449, and series 5 up to card 1,958, were dealt with
+  no failure. Of the 1,820 symmetric figures among the 7,200, each stands upright if it fits that way.
+
+### For the owner to decide
+None of these is called a bug, since each follows a ticket or falls outside what was asked for.
+
+8. **A second `--shelf` replaces the first, with no warning.** With README.md's `Old house` in
+   bought.txt, `--first 7 -n 1 --shelf bought.txt --shelf ours.txt` dealt that figure as 1-007, and
+   exited with 0. Any option that's given twice keeps its last value. Should this one be refused?
+9. **A wrong compass point on a short side can go unnoticed, and the figure is then dealt.** The line
+   `Bought: E 80, N 40, NE 28, E 8, N 57, SW 80, W 32, SW 28, S 40` keeps 1317-008 from being dealt.
+   With `SE 8` for `E 8`, it still ends within 2% of its start, so it's accepted, and the card is
+   saved. About one card in 300 has a side that's short enough for this.
+10. **A skip can name a card that's a different puzzle.** With 1196-003 on the shelf, a run lists
+    `skipped 1275-011: on the shelf as 1196-003`. Two of their sides differ by 6 mm, and one is expert
+    while the other is hard. That's within the ticket's 0.02. Among 4,593 different figures, 18 pairs
+    matched like this, and two of those pairs had different grades.
+11. **The monthly run gets slow as the shelf grows,** since it deals all of the series' earlier cards
+    again, and prints nothing meanwhile. With series 1's first 500 cards on the shelf, the next twelve
+    took 97 seconds, where the first twelve took 2. `--first 1000 -n 1` took 168 seconds, where
+    README.md says about 100. Moving on to another `--series`, with the same shelf, avoids the wait.
+12. **A card can go on the shelf and never be listed.** If the disk reports a fault just after the
+    shelf is replaced, the run exits with 1, with the card saved and shelved but not listed. The next
+    run skips it silently. So if you print from the list, look in the folder after a failed run.
+13. **A shelf that's reached through a linked folder is refused when the cards go in `.`.** With `lnk`
+    leading to a folder elsewhere, `. --shelf lnk/s.txt` exits with 2, says that access is denied, and
+    advises editing package.stet. `deck --shelf lnk/s.txt` works. NOTES.md gives the rule, but
+    README.md doesn't.
+14. **A no-break space in a walk makes a bad line that looks right.** After the colon, it gives "step 1
+    doesn't begin with N, NE, E, …" for a step that seems to. Text that's pasted from a web page or a
+    word processor may have one. `--box` takes it for a space.
