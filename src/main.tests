@@ -617,6 +617,59 @@ test "a power cut or a disk fault at any step keeps the shelf whole" with scenar
   })
 }
 
+// This is card 1-007's figure.
+const old_house = "Old house: E 57, NW 12, N 20, NW 28, SW 28, S 20, SW 12"
+
+const shelf_changed = "tangram: \"shelf.txt\": it changed during the run, "
+  + "so cards that were already listed may be missing from it\n"
+
+// Someone who follows the list, and types a line on the shelf as a certain card appears. If they
+// opened it before the run, when it was empty, that's all that they save.
+type Editor { card: Text, typed: Text, has_old_copy: Bool }
+
+Editor is Console {
+  fn print(self, line: Str) {
+    Console.print(line)
+    if line.starts_with(@card) {
+      @save() catch e { panic("{e}") }
+    }
+  }
+
+  forward line
+}
+
+fn Editor.save(self) {
+  file = io.Folder.open_to_edit(".").open_to_write("shelf.txt")
+  if @has_old_copy { file.resize(0) }
+  file.add("{@typed}\n")
+}
+
+fn main_with_old_copy_saved() -> u8 {
+  with Console = Editor { card: "card-1-003", typed: "# Mine", has_old_copy: true } { main() }
+}
+
+fn main_with_house_added() -> u8 {
+  with Console = Editor { card: "card-1-001", typed: old_house, has_old_copy: false } { main() }
+}
+
+test "a run stops if an old copy is saved over its shelf" with scenarios {
+  set_time_limit(120s)
+  scenarios.run(main_with_old_copy_saved, autostart: false, files: [("shelf.txt", "")], () => {
+    outcome = run_command("deck --shelf shelf.txt -n 8")
+    expect (outcome.exit_code, outcome.stdout.lines().size, outcome.stderr) == (1, 3, shelf_changed)
+    expect saved("shelf.txt") == "# Mine\n" and read_file("deck/key-1-004.svg") is none
+  })
+}
+
+test "a run stops if a figure is added to its shelf" with scenarios {
+  set_time_limit(120s)
+  scenarios.run(main_with_house_added, autostart: false, files: [("shelf.txt", "")], () => {
+    outcome = run_command("deck --shelf shelf.txt -n 8")
+    expect (outcome.exit_code, outcome.stdout.lines().size, outcome.stderr) == (1, 1, shelf_changed)
+    expect names_on_shelf() == ["1-001", "Old house"] and read_file("deck/key-1-002.svg") is none
+  })
+}
+
 // Only one run at a time should use a shelf, but a slip mustn't cost a line.
 test "two runs at once lose none of a shelf's lines" with scenarios {
   set_time_limit(120s)
