@@ -2,6 +2,7 @@
 import server/scenarios {
   CommandResult, check_concurrent, main_host, read_file, read_file_bytes, run_command, write_file,
 }
+import sim
 
 fn with_tool(scene: fn()) {
   scenarios.run(main, autostart: false, files: [("taken", "a file")], scene)
@@ -670,6 +671,117 @@ test "a run stops if a figure is added to its shelf" with scenarios {
   })
 }
 
+// This is card 2-002's figure, so a run of two cards saves one, skips one and saves one.
+const second_card =
+  "Bought: E 120, NW 28.3, NE 28.3, NW 28.3, SW 28.3, N 80, SW 56.6, S 40, SW 56.6\n"
+
+fn put_shelf(contents: Text?) {
+  if contents is some(text) {
+    write_file("shelf.txt", text)
+  } else {
+    _ = main_host().edit_disk(disk => disk.files.swap_remove("shelf.txt"))
+  }
+}
+
+// How far a run had got when its shelf was saved, and how it ended.
+data EditedRun {
+  shelf_before: Text,
+  shelf_after: Text?,
+  pages_begun: Size,
+  was_replacing_shelf: Bool,
+  outcome: CommandResult,
+}
+
+// Pauses a run before one of its file operations, and saves what `change` makes of its shelf.
+// Returns none if the run has fewer operations than that.
+fn run_with_edit(folder: Str, operation: Int, change: concurrent fn(Str) -> Text?) -> EditedRun? {
+  write_file("shelf.txt", second_card)
+  (outcome, seen) = sim.pause_at_file_operation(
+    operation,
+    1m,
+    () => run_command("{folder} {two_cards} --shelf shelf.txt"),
+    _ => {
+      before = saved("shelf.txt")
+      put_shelf(change(before))
+      is_replacing = main_host().edit_disk(disk => {
+        disk.files.any((name, bytes) => name.starts_with(".shelf.txt") and bytes.size > before.size)
+      })
+
+      (before, read_file("shelf.txt"), files_in(folder).size, is_replacing)
+    },
+  )
+
+  (shelf_before, shelf_after, pages_begun, was_replacing_shelf) = try seen
+  EditedRun { shelf_before, shelf_after, pages_begun, was_replacing_shelf, outcome }
+}
+
+test "saving the same bytes at any step changes nothing" with scenarios {
+  set_time_limit(240s)
+  with_tool(() => {
+    write_file("shelf.txt", second_card)
+    whole = run_command("whole {two_cards} --shelf shelf.txt")
+    whole_shelf = saved("shelf.txt")
+    var operation = 1
+    while run_with_edit("deck{operation}", operation, text => "{text}") is some(edited) {
+      expect edited.outcome == whole and saved("shelf.txt") == whole_shelf
+      operation += 1
+    }
+
+    expect operation > 1
+  })
+}
+
+type Change = line_added | letter_changed | last_byte_lost | emptied | removed
+
+table Change.of(self, shelf: Str) -> Text? {
+  :line_added     | _ => "{shelf}{old_house}\n"
+  :letter_changed | _ => shelf.replace("Bought", "bought")
+  :last_byte_lost | _ => "{shelf[..shelf.size - 1]}"
+  :emptied        | _ => ""
+  :removed        | _ => none
+}
+
+test "after a change to the shelf at any step, no more cards are saved or listed" with scenarios {
+  set_time_limit(240s)
+  with_tool(() => {
+    write_file("shelf.txt", second_card)
+    whole = run_command("whole {two_cards} --shelf shelf.txt")
+    whole_shelf = saved("shelf.txt")
+    var operation = 0, stops = Set<(Int, Int)>()
+    loop {
+      operation += 1
+      (folder, change) = ("deck{operation}", Change.all[operation % Change.all.size])
+      edited = run_with_edit(folder, operation, text => change.of(text)) else break
+
+      // Until the set is begun, the run may not have read its shelf yet.
+      if edited.pages_begun == 0 { continue }
+
+      // No program can see a change that comes between its last look and its rename.
+      if edited.was_replacing_shelf
+          and edited.outcome == whole
+          and read_file("shelf.txt") == whole_shelf {
+        continue
+      }
+
+      expect read_file("shelf.txt") == edited.shelf_after
+      if edited.shelf_before == whole_shelf {
+        expect edited.outcome == whole
+        continue
+      }
+
+      expect (edited.outcome.exit_code, edited.outcome.stderr) == (1, shelf_changed)
+      expect whole.stdout.starts_with(edited.outcome.stdout)
+      expect edited.outcome.stdout.count("card-") == edited.shelf_before.lines().size - 1
+      expect files_in(folder).size <= edited.pages_begun + 2
+      stops.add((edited.outcome.stdout.lines().size, files_in(folder).size))
+    }
+
+    // These are the lines listed and the pages saved. It can stop before each save, each line on
+    // the shelf and the skip.
+    expect stops == Set.of([(0, 1), (0, 3), (1, 3), (2, 3), (2, 5)])
+  })
+}
+
 // Only one run at a time should use a shelf, but a slip mustn't cost a line.
 test "two runs at once lose none of a shelf's lines" with scenarios {
   set_time_limit(120s)
@@ -678,6 +790,18 @@ test "two runs at once lose none of a shelf's lines" with scenarios {
     check_concurrent(
       "deck -n 1 --series 2 --shelf shelf.txt",
       "deck -n 1 --series 5 --shelf shelf.txt",
+    )
+  })
+}
+
+test "two runs at once never both put the same card on a shelf" with scenarios {
+  set_time_limit(120s)
+  with_tool(() => {
+    write_file("shelf.txt", "")
+    check_concurrent(
+      "deck -n 1 --series 2 --shelf shelf.txt --box Red",
+      "deck -n 1 --series 2 --shelf shelf.txt --box Blue",
+      busy: ["changed during the run"],
     )
   })
 }
