@@ -25,6 +25,7 @@
     line there.
 12. A series and number give the same card and key, with or without a shelf.
 13. A box never changes a card, a key or a file's name.
+14. A run never adds a line to a shelf that changed since it last read or wrote it.
 
 ## Other rules
 - The "earlier" figures are those with lower numbers in the same series. Two series may share a figure.
@@ -54,7 +55,11 @@
   a file can't be saved. A wrong option gives 2, and so does a shelf that's refused.
 - If the list's reader goes away, as with `| head`, the run stops quietly with 141, and the later cards
   aren't made. If the list can't be written, the cards are still saved, and the exit code is 101.
-- A shelf is read once, before the warning about A4 and before the folder is made.
+- A shelf's lines are read before the warning about A4 and before the folder is made. Its bytes are
+  compared again before each card is saved or skipped, and as each line is added. Once a card's line
+  has been added, that card is listed.
+- A shelf that's removed or moved during a run has changed, and isn't made again. A named pipe is
+  refused with 1, before any card is saved.
 - A length on the shelf is digits with at most one decimal point, so `.5` is one and `1e3` isn't. It
   may have any number of digits. A walk that's off by exactly 2%, or a share by exactly 0.02, is within
   the limit. A comma at the end of a walk makes a bad line.
@@ -62,8 +67,7 @@
   be indented. Bytes that aren't UTF-8 are fine in a name or a comment, and are listed as U+FFFD.
 - A card is skipped if it pairs with the line of an earlier card of its own series, even from the same
   run. A card that `--first` or `--grade` leaves out is never listed as skipped, or put on the shelf.
-- An added line ends in a line feed, whatever the other lines end in. It goes after what the file holds
-  by then, so an edit that was saved during the run stays. A shelf that has gone missing isn't made again.
+- An added line ends in a line feed, whatever the other lines end in.
 - The shelf is replaced whole for each card, so its folder has to be writable too. A symbolic link to
   it is followed, unless the link is in the cards' folder and leads out of it, which is refused. Another
   hard link to it keeps the old lines.

@@ -38,7 +38,15 @@ each card that it saves, so the same command next month gives the next new cards
     touch shelf.txt                          # an empty shelf, since a missing one is refused
     tmp/main deck --shelf shelf.txt
 
-**Only one run at a time may use a shelf.** Two at once could both deal the same figure.
+**Leave the shelf alone during a run.** If an editor or another run changes it, the run leaves it as it
+is, and stops with 1 before it saves, shelves or lists another card:
+
+    tangram: shelf.txt changed during the run, so cards already listed may be missing from it
+
+A card that was being saved just then may stay in the folder, unlisted. Saving the same bytes isn't a
+change. **An old copy that's saved after a run's last card goes unnoticed,** and loses the run's lines,
+so open the shelf afresh after each run. And an editor's save is lost if it lands in the instant between
+the run's last look at the shelf and its replacing the file.
 
 A skipped card doesn't count toward `-n`, and the others keep their numbers. It's listed as below,
 unless it's on the shelf under a name whose last word is its own, as in `1-007` or `Blue box 1-007`:

@@ -1,4 +1,5 @@
 import cli
+import file_changes { Snapshot }
 import io
 import system
 import ./drawing { Millimeters }
@@ -7,7 +8,13 @@ import ./series { Card, Number, RanOut, Series }
 import ./shelf { BadLine, Label, Shelf }
 
 // Nothing is removed or renamed, and each file is saved whole.
-claim never uses files except [io.read, io.make_folders, io.save, io.update]
+claim never uses files except [
+  io.stat,
+  io.read,
+  io.make_folders,
+  io.save,
+  Snapshot.replace_if_unchanged,
+]
 
 const usual_size = 80
 
@@ -129,7 +136,9 @@ fn make_cards(options: Options, take owned: Shelf, box: Label?, attempts: Size) 
 
     card = deck.deal(attempts)
     if not options.wants(card) { continue }
-    match owned.find(card) {
+    finding = owned.find(card)
+    if options.shelf is some(file) { owned.check_unchanged(file.path()) }
+    match finding {
       :as_itself => {}
       :as_another(name) => Console.print(skip_notice(card, name))
       :absent => {
@@ -176,6 +185,10 @@ fn run(attempts: Size) -> u8 {
   warn_if_too_large(drawing.page_size(options.size))
   make_cards(options, owned, box, attempts) catch e {
     return match e {
+      io.Error(reason) if reason.reason is :changed => io.report(
+        1,
+        "tangram: {reason.path} changed during the run, so cards already listed may be missing from it",
+      )
       io.Error(reason) => io.report(1, "tangram: {reason}")
       RanOut(end) => io.report(
         1,

@@ -621,8 +621,8 @@ test "a power cut or a disk fault at any step keeps the shelf whole" with scenar
 // This is card 1-007's figure.
 const old_house = "Old house: E 57, NW 12, N 20, NW 28, SW 28, S 20, SW 12"
 
-const shelf_changed = "tangram: \"shelf.txt\": it changed during the run, "
-  + "so cards that were already listed may be missing from it\n"
+const shelf_changed =
+  "tangram: shelf.txt changed during the run, so cards already listed may be missing from it\n"
 
 // Someone who follows the list, and types a line on the shelf as a certain card appears. If they
 // opened it before the run, when it was empty, that's all that they save.
@@ -784,18 +784,47 @@ test "after a change to the shelf at any step, no more cards are saved or listed
 
 // Only one run at a time should use a shelf, but a slip mustn't cost a line.
 test "two runs at once lose none of a shelf's lines" with scenarios {
-  set_time_limit(120s)
+  set_time_limit(480s)
   with_tool(() => {
-    write_file("shelf.txt", "Box: N 8, E 8, S 8, W 8")
-    check_concurrent(
-      "deck -n 1 --series 2 --shelf shelf.txt",
-      "deck -n 1 --series 5 --shelf shelf.txt",
-    )
+    before = "Box: N 8, E 8, S 8, W 8"
+    lines = [2, 5].map(seed => {
+      write_file("shelf.txt", "")
+      _ = listing_with_shelf("whole -n 1 --series {seed}")
+      saved("shelf.txt")
+    })
+
+    // The exit codes, and what was added. A run either adds its line, or stops and says why.
+    var operation = 1, endings = Set<(Int, Int, Text)>()
+    loop {
+      write_file("shelf.txt", before)
+      (first, some(second)) = sim.pause_at_file_operation(
+        operation,
+        5s,
+        () => run_command("deck{operation} -n 1 --series 2 --shelf shelf.txt"),
+        _ => run_command("deck{operation} -n 1 --series 5 --shelf shelf.txt"),
+      ) else break
+
+      for outcome in [first, second] {
+        expect (outcome.stdout.lines().size, outcome.stderr)
+          == if outcome.exit_code == 0 { (1, "") } else { (0, shelf_changed) }
+      }
+
+      added = saved("shelf.txt").strip_prefix("{before}\n") else panic("the old line was lost")
+      endings.add((first.exit_code, second.exit_code, added))
+      operation += 1
+    }
+
+    expect endings == Set.of([
+      (0, 0, lines[1] + lines[0]),
+      (1, 0, lines[1]),
+      (0, 1, lines[0]),
+      (0, 0, lines[0] + lines[1]),
+    ])
   })
 }
 
 test "two runs at once never both put the same card on a shelf" with scenarios {
-  set_time_limit(120s)
+  set_time_limit(240s)
   with_tool(() => {
     write_file("shelf.txt", "")
     check_concurrent(

@@ -1,4 +1,5 @@
 // The library's cards, as a text file with a name and a walk on each line.
+import file_changes { Snapshot }
 import io
 import unicode
 import ./pieces
@@ -7,9 +8,10 @@ import ./walk { BadWalk, Walk }
 
 data Entry { name: Text, walk: Walk }
 
-pub type Shelf { entries: List<Entry> }
+// `contents` is the bytes that this run has read from the file, and has added to it.
+pub type Shelf { entries: List<Entry>, contents: List<u8> }
 
-pub fn Shelf.new() -> Shelf { Shelf { entries: [] } }
+pub fn Shelf.new() -> Shelf { Shelf { entries: [], contents: [] } }
 
 // Lines are counted from 1, with the blank ones and the comments.
 pub data BadLine { number: Int, problem: Text }
@@ -67,7 +69,7 @@ pub fn Shelf.parse(contents: [u8]) -> Shelf {
     entries.push(Entry.parse(line, at + 1))
   }
 
-  Shelf { entries }
+  Shelf { entries, contents }
 }
 
 // Whether a card's figure is on the shelf, and under which name.
@@ -131,20 +133,43 @@ fn with_line(contents: [u8], line: Str) -> List<u8> {
   concat([contents, if is_finished { "" } else { "\n" }, line, "\n"])
 }
 
+// A shelf that was read earlier, and is no longer there, has changed.
+fn as_change(take e: io.Error) -> io.Error {
+  if e.reason is :missing | :not_folder | :is_folder {
+    io.Error { ..e, reason: :changed }
+  } else {
+    e
+  }
+}
+
+// Fails with `changed` unless the file still holds just what this run has read and added.
+pub fn Shelf.check_unchanged(self, path: Path) {
+  // A pipe can't be read again, and trying could wait forever.
+  if io.stat(path)?.kind is some(:pipe) { fail io.error(path, :not_file) }
+  found = io.read(path) catch e { fail as_change(e) }
+  if found != @contents { fail io.error(path, :changed) }
+}
+
+// Fails with `changed`, and leaves the file alone, just as `check_unchanged` does.
 pub fn Shelf.add(edit self, card: Card, path: Path, box: Label? = none) {
   claim every other: Card {
     if (old self).holds(other) { @holds(other) }
   }
 
-  claim io.update.calls.size <= 1
-  claim before io.update(updated) { identical(updated, path) }
-  claim if succeeds { io.update returned _ }
+  claim Snapshot.replace_if_unchanged.calls.size <= 1
+  claim before Snapshot.replace_if_unchanged(_, replaced, _, _) { identical(replaced, path) }
+  claim if succeeds { Snapshot.replace_if_unchanged returned _ }
 
   // The line is read back with its rounding, so that it counts just as it will in a later run.
   line = line_for(card, box)
   entry = Entry.parse(line, 1) catch _ { panic("a card's own line can be read") }
 
   // The file is replaced whole, since an append that's cut short would leave half a line.
-  io.update(path, found => with_line(found else fail io.error(path, :missing), line))
+  extended = with_line(@contents, line)
+  Snapshot { bytes: copy @contents }.replace_if_unchanged(path, extended) catch e {
+    fail as_change(e)
+  }
+
+  @contents = extended
   @entries.push(entry)
 }

@@ -170,24 +170,43 @@ test "whatever the box, its line is read back as one card, under the box's words
   expect Shelf.parse(contents).find(card) == :as_itself
 }
 
-test "an edit since the shelf was read stays"
-    with Fs, Disk, FileInfo, FileControl = FakeDisk.new() {
-  var owned = Shelf()
-  Fs.files["shelf"] = "# by hand".bytes
-  owned.add(square_card(), "shelf")
-  expect io.read_text("shelf") == "# by hand\n1-007: S 80.0, E 80.0, N 80.0, W 80.0\n"
-  expect owned.find(square_card()) == :as_itself
+test "a line is added only if the file holds just the bytes that were read" (
+  was: List<u8>,
+  now: List<u8>,
+  is_same: Bool,
+) with Fs, Disk, FileInfo, FileControl = FakeDisk.new() {
+  var owned = Shelf { entries: [], contents: was }
+  found = if is_same { was } else { now }
+  Fs.files["shelf"] = found
+  if found == was {
+    owned.check_unchanged("shelf")
+    owned.add(square_card(), "shelf")
+    expect io.read("shelf") == with_line(was, "1-007: S 80.0, E 80.0, N 80.0, W 80.0")
+    expect owned.find(square_card()) == :as_itself
+    owned.check_unchanged("shelf")
+  } else {
+    expect owned.check_unchanged("shelf") fails io.Error { reason: :changed, .. }
+    expect owned.add(square_card(), "shelf") fails io.Error { reason: :changed, .. }
+    expect io.read("shelf") == found
+  }
 }
 
 test "a shelf that has gone isn't made again"
     with Fs, Disk, FileInfo, FileControl = FakeDisk.new() {
   var owned = Shelf()
-  expect owned.add(square_card(), "shelf") fails io.Error { reason: :missing, .. }
-  expect not io.exists("shelf")
+  io.make_folders("folder")
+  io.save("file", "")
+  paths: List<Path> = ["shelf", "gone/shelf", "file/shelf", "folder"]
+  for path in paths {
+    expect owned.check_unchanged(path) fails io.Error { reason: :changed, .. }
+    expect owned.add(square_card(), path) fails io.Error { reason: :changed, .. }
+  }
+
+  expect io.list_names(".") == ["file", "folder"]
 }
 
 test "a read-only shelf isn't replaced" with Fs, Disk, FileInfo, FileControl = FakeDisk.new() {
-  var owned = Shelf()
+  var owned = Shelf.parse("# mine")
   io.save("shelf", "# mine")
   file_details.chmod("shelf", 0o444)
   expect owned.add(square_card(), "shelf") fails io.Error { reason: :denied, .. }

@@ -156,6 +156,19 @@ def check_a_line_counts_at_once():
     assert [line for line in listing if "skipped" in line] == ["skipped 2-272: on the shelf as 2-124"]
 
 
+def check_a_pipe_is_refused():
+    """Nothing writes to it a second time, so a run that read it again would never end."""
+    os.mkfifo("pipe")
+    command = [os.environ["PROGRAM"], "piped", "--shelf", "pipe"]
+    with subprocess.Popen(command, stdout=subprocess.PIPE, stderr=subprocess.PIPE, text=True) as process:
+        try:
+            Path("pipe").write_text("# Bought cards\n")
+            listing, message = process.communicate(timeout=60)
+        finally:
+            process.kill()
+    assert (process.returncode, listing) == (1, "") and "it's a pipe" in message, message
+
+
 def seconds(options, shelf=None):
     before = resource.getrusage(resource.RUSAGE_CHILDREN).ru_utime
     assert len(run("timed", options, shelf)) == 12
@@ -188,6 +201,7 @@ def main():
     check_odd_boxes()
     check_runs_add_up()
     check_a_line_counts_at_once()
+    check_a_pipe_is_refused()
     check_speed(figures, rng)
 
 
