@@ -118,6 +118,40 @@ test "a wrong command line is refused before anything is saved" with scenarios {
   })
 }
 
+test "a second shelf doesn't replace the first" with scenarios {
+  with_tool(() => {
+    write_file("bought.txt", "{old_house}\n")
+    write_file("ours.txt", "")
+    outcome = run_command("deck --first 7 -n 1 --shelf bought.txt --shelf ours.txt")
+    expect (outcome.exit_code, outcome.stdout) == (2, "")
+    expect outcome.stderr.starts_with("tangram: --shelf was given twice")
+    expect files_in("deck").is_empty() and saved("ours.txt") == ""
+  })
+}
+
+test "any option that's given twice is refused by name, before anything is saved" with scenarios {
+  with_tool(() => {
+    write_file("shelf.txt", "")
+    for (options, name) in [
+      ("--grade easy -n 1 --grade=hard", "--grade"),
+      ("-n 1 -n 1", "-n"),
+      ("-n1 --count 1", "--count"),
+      ("--count=1 -n 2", "-n"),
+      ("--series 2 --series 2", "--series"),
+      ("--first 1 --first 1", "--first"),
+      ("--size 80 --size 60", "--size"),
+      ("--shelf shelf.txt --shelf=shelf.txt", "--shelf"),
+      ("--box Red --shelf shelf.txt --box Red", "--box"),
+    ] {
+      outcome = run_command("deck {options}")
+      expect (outcome.exit_code, outcome.stdout) == (2, "")
+      expect outcome.stderr.starts_with("tangram: {name} was given twice")
+    }
+
+    expect not main_host().edit_disk(disk => disk.is_folder("deck")) and saved("shelf.txt") == ""
+  })
+}
+
 test "a folder that can't be made is reported" with scenarios {
   with_tool(() => {
     expect run_command("taken")
