@@ -17,6 +17,9 @@ folder `deck`. It lists each card:
     card-1-001.svg  easy    exposed edges 12, corners  7
     card-1-002.svg  medium  exposed edges  9, corners  5
 
+An option that's given twice is refused, even with the same value. The run saves nothing and exits
+with 2. `-n` and `--count` are one option.
+
 Print at actual size, and the pieces cover each silhouette exactly. To use a set that you already
 have, give the side of its square as `--size`. Any size but the usual 80 mm goes in the names, as in
 `card-2-001-60mm.svg`, so one folder can hold several.

@@ -166,7 +166,7 @@ fn warn_if_too_large(page: drawing.PageSize) {
 
 // `attempts` is how many searches a card gets before its series ends.
 fn run(attempts: Size) -> u8 {
-  options = cli.read<Options>("tangram") catch e { return cli.report(e) }
+  options = cli.read<Options>("tangram", reject_repeats: true) catch e { return cli.report(e) }
   box = options.label() catch e {
     return cli.report(cli.invalid("tangram", "--box {e.problem}"))
   }

@@ -134,9 +134,9 @@ test "any option that's given twice is refused by name, before anything is saved
     write_file("shelf.txt", "")
     for (options, name) in [
       ("--grade easy -n 1 --grade=hard", "--grade"),
-      ("-n 1 -n 1", "-n"),
+      ("-n 1 -n 1", "--count"),
       ("-n1 --count 1", "--count"),
-      ("--count=1 -n 2", "-n"),
+      ("--count=1 -n 2", "--count"),
       ("--series 2 --series 2", "--series"),
       ("--first 1 --first 1", "--first"),
       ("--size 80 --size 60", "--size"),
