@@ -347,6 +347,10 @@ test "two runs can fill one folder at once" with scenarios {
   with_tool(() => check_concurrent("deck -n 1", "deck -n 1 --series 2"))
 }
 
+// These are the figures of cards 1-007 and 1-004.
+const old_house = "Old house: E 57, NW 12, N 20, NW 28, SW 28, S 20, SW 12"
+const factory = "Factory: E 24, NE 17, E 10, NE 24, NW 48, SW 48, SE 24, SW 17"
+
 const bought_cards = "# Bought cards\r\n\r\n"
   + "Old house: e 30, nw 12, n 20, nw 28, sw 28, s 20, sw 12, e 27\r\n"
   + "Factory :   E 24, NE 17, E 10, NE 24, NW 48, SW 48, SE 24, SW 17\r\n"
@@ -564,6 +568,59 @@ test "a bad box, or one without a shelf, is refused before anything is saved" wi
   })
 }
 
+test "a shelf with old Mac line ends is read, and added to with line feeds" with scenarios {
+  set_time_limit(120s)
+  with_tool(() => {
+    before = "# Bought cards\r{old_house}\r{factory}\r"
+    write_file("shelf.txt", before)
+    expect listing_with_shelf("deck --first 4 -n 2") == [
+      "skipped 1-004: on the shelf as Factory",
+      "card-1-005.svg  easy    exposed edges 12, corners  6",
+      "card-1-006.svg  medium  exposed edges 10, corners  4",
+    ]
+
+    expect listing_with_shelf("deck --first 4 -n 2") == [
+      "skipped 1-004: on the shelf as Factory",
+      "skipped 1-007: on the shelf as Old house",
+      "card-1-008.svg  expert  exposed edges  8, corners  3",
+      "card-1-009.svg  easy    exposed edges 12, corners  6",
+    ]
+
+    added = saved("shelf.txt").strip_prefix(before) else panic("the old lines have changed")
+    expect added.split('\n').map(line => "{line.cut(':').0}")
+      == ["1-005", "1-006", "1-008", "1-009", ""]
+  })
+}
+
+test "a bad line's number counts every kind of line end" with scenarios {
+  with_tool(() => {
+    write_file(
+      "shelf.txt",
+      "# Bought cards\r\n\rSquare: N 80, E 80, S 80, W 80\n# From the sale\u{2028}"
+        + "Old house: E 57, NW 12, N 20, NW 28, SW 28, S 20, SE 12\r",
+    )
+
+    expect run_command("deck --shelf shelf.txt") == CommandResult {
+      exit_code: 2,
+      stderr: "tangram: shelf.txt: line 5: "
+        + "the walk doesn't end within 2% of its whole length from its start\n",
+    }
+  })
+}
+
+test "a name that begins with # is a comment, unless it has a backslash" with scenarios {
+  set_time_limit(120s)
+  with_tool(() => {
+    write_file("shelf.txt", "#12 {old_house}\r\\#4 {factory}\r")
+    expect listing_with_shelf("deck --first 4 -n 3") == [
+      "skipped 1-004: on the shelf as #4 Factory",
+      "card-1-005.svg  easy    exposed edges 12, corners  6",
+      "card-1-006.svg  medium  exposed edges 10, corners  4",
+      "card-1-007.svg  hard    exposed edges  8, corners  4",
+    ]
+  })
+}
+
 // It's longer than a page, and its last line is unfinished.
 fn old_shelf() -> Text { "# Bought\r\n".repeat(200) + "Box: N 8, E 8, S 8, W 8" }
 
@@ -651,9 +708,6 @@ test "a power cut or a disk fault at any step keeps the shelf whole" with scenar
     expect shelved_counts.has_all(Set.of([0, 1]))
   })
 }
-
-// This is card 1-007's figure.
-const old_house = "Old house: E 57, NW 12, N 20, NW 28, SW 28, S 20, SW 12"
 
 const shelf_changed =
   "tangram: shelf.txt changed during the run, so cards already listed may be missing from it\n"
