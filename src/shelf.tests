@@ -19,6 +19,50 @@ test "extra spaces, blank lines, comments, Windows line ends and a byte order ma
     == ["Box #2", "Old house"]
 }
 
+table LineEnd         | text: Str {
+  line_feed           | "\n"
+  carriage_return     | "\r"
+  windows             | "\r\n"
+  vertical_tab        | "\u{b}"
+  form_feed           | "\u{c}"
+  next_line           | "\u{85}"
+  line_separator      | "\u{2028}"
+  paragraph_separator | "\u{2029}"
+}
+
+type LineKind = empty | comment | cut_off_comment | card
+
+// The file with these lines, and the names on it. Å ends in the same byte as U+0085.
+fn typed(lines: [(LineKind, LineEnd)]) -> (List<u8>, List<Text>) {
+  var contents = List<u8>(), names = List<Text>()
+  for at, (kind, end) in lines {
+    match kind {
+      // A line feed straight after a carriage return wouldn't end a line of its own.
+      :empty => if contents.ends_with("\r") and end == :line_feed { contents.push(' ') }
+      :comment => contents.extend("# Å: {square}")
+      :cut_off_comment => contents.extend(concat(["# ", [0xe2, 0x80]]))
+      :card => {
+        contents.extend("Å {at}: {triangle}")
+        names.push("Å {at}")
+      }
+    }
+
+    contents.extend(end.text)
+  }
+
+  (contents, names)
+}
+
+test "however its lines end, a shelf has each card, counts each line and takes a new one" (
+  lines: List<(LineKind, LineEnd)>,
+) {
+  (contents, names) = typed(lines)
+  expect names_on(contents) == names
+  expect Shelf.parse(concat([contents, "worse"])) fails BadLine { .. }
+  _ = Shelf.parse(concat([contents, "worse"])) catch e { expect e.number == lines.size + 1 }
+  expect with_line(contents, "new") == concat([contents, "new\n"])
+}
+
 test "a name or a comment needn't be UTF-8" {
   expect names_on(concat(["# ", [0xe9], "\nCaf", [0xe9], ": {square}"])) == ["Caf\u{fffd}"]
 }
