@@ -20,7 +20,8 @@
    same place on the page, since cards have been printed already.
 9. The same silhouette, however it's turned or flipped, always gets the same grade and counts, and no
    solution of it gives away more than its key does.
-10. I'm never dealt a figure that's on my shelf, however it's turned, flipped or scaled.
+10. I'm never dealt a figure that's on my shelf, however it's turned, flipped or scaled, and
+    whichever line ends it was typed with.
 11. Every card listed as saved is on the shelf, and no failed save or power cut loses or damages a
     line there.
 12. A series and number give the same card and key, with or without a shelf.
@@ -67,7 +68,8 @@
   be indented. Bytes that aren't UTF-8 are fine in a name or a comment, and are listed as U+FFFD.
 - A card is skipped if it pairs with the line of an earlier card of its own series, even from the same
   run. A card that `--first` or `--grade` leaves out is never listed as skipped, or put on the shelf.
-- An added line ends in a line feed, whatever the other lines end in.
+- An added line ends in a line feed, whatever the other lines end in. A last line that has no line end
+  of any kind first gets a line feed.
 - The shelf is replaced whole for each card, so its folder has to be writable too. A symbolic link to
   it is followed, unless the link is in the cards' folder and leads out of it, which is refused. Another
   hard link to it keeps the old lines.

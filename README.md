@@ -86,6 +86,9 @@ Each step is N, NE, E, SE, S, SW, W or NW, a space and a length, such as 12 or 2
 end within 2% of its whole length from its start. Blank lines, and lines that begin with `#`, are
 ignored. If a line is bad, the run names it, saves nothing and exits with 2.
 
+A line ends at a line feed, a carriage return, the two together, or any of Unicode's other line breaks:
+U+000B, U+000C, U+0085, U+2028 and U+2029. A file may mix them.
+
 ### Entering a deck that's already printed
 There's no need to measure it. Run the command that made it again, with the shelf and a spare folder.
 For cards 1 to 20 of series 2:

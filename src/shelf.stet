@@ -60,11 +60,14 @@ fn Entry.parse(line: Str, number: Int) -> Entry {
   Entry { name, walk }
 }
 
+// These are Unicode's line breaks. A carriage return and then a line feed count as one.
+const line_ends: List<Char> = ['\n', '\r', '\u{b}', '\u{c}', '\u{85}', '\u{2028}', '\u{2029}']
+
 // Names decide no match, so one in another encoding than UTF-8 does no harm.
 pub fn Shelf.parse(contents: [u8]) -> Shelf {
-  text = contents.utf8_lossy()
+  text = contents.utf8_lossy().trim_prefix(byte_order_mark).replace("\r\n", "\n")
   var entries = List<Entry>()
-  for at, line in text.lines() {
+  for at, line in unicode.split_where(text, char => line_ends.has(char)) {
     if line.is_blank() or line.trim_start().starts_with("#") { continue }
     entries.push(Entry.parse(line, at + 1))
   }
@@ -129,7 +132,9 @@ fn line_for(card: Card, box: Label? = none) -> Text {
 fn with_line(contents: [u8], line: Str) -> List<u8> {
   claim result.starts_with(contents)
 
-  is_finished = contents.is_empty() or contents == byte_order_mark.bytes or contents.ends_with("\n")
+  is_finished = contents.is_empty()
+    or contents == byte_order_mark.bytes
+    or line_ends.any(end => contents.ends_with("{end}"))
   concat([contents, if is_finished { "" } else { "\n" }, line, "\n"])
 }
 

@@ -104,7 +104,7 @@ test "any other name ends at the first colon" {
 test "two lines that have run together are refused, and don't pass for one" {
   first = each("Old house: {triangle}", "1-006: {square}", "Box 2: birds 1-006: {square}")
   second = each("1-007", "Blue box 1-007", "Box 2: birds 1-007")
-  expect Shelf.parse("{first}{each("", " ", "\r")}{second}: {square}") fails BadLine { .. }
+  expect Shelf.parse("{first}{each("", " ", "\t")}{second}: {square}") fails BadLine { .. }
 }
 
 test "a figure is found by its walk, under its own name or else the first" {
@@ -131,7 +131,8 @@ test "a line goes after what was there, and an unfinished one first gets a line 
     ("\u{feff}", "\u{feff}new\n"),
     ("old\r\n\n", "old\r\n\nnew\n"),
     ("# old", "# old\nnew\n"),
-    ("old\r", "old\r\nnew\n"),
+    ("old\r", "old\rnew\n"),
+    ("# Å", "# Å\nnew\n"),
   ] {
     expect with_line(before, "new") == after.bytes
   }
