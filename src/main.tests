@@ -621,6 +621,22 @@ test "a name that begins with # is a comment, unless it has a backslash" with sc
   })
 }
 
+test "a pasted line's no-break spaces are read as spaces" with scenarios {
+  set_time_limit(120s)
+  with_tool(() => {
+    write_file(
+      "shelf.txt",
+      "\u{a0}\n\u{a0}# Bought cards\n"
+        + "Old\u{a0}house:\u{a0}E 57, NW\u{202f}12, N 20,\u{2003}NW 28, SW 28, S 20, SW 12\u{a0}\n",
+    )
+
+    expect listing_with_shelf("deck --first 7 -n 1") == [
+      "skipped 1-007: on the shelf as Old house",
+      "card-1-008.svg  expert  exposed edges  8, corners  3",
+    ]
+  })
+}
+
 // It's longer than a page, and its last line is unfinished.
 fn old_shelf() -> Text { "# Bought\r\n".repeat(200) + "Box: N 8, E 8, S 8, W 8" }
 
