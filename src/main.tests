@@ -637,6 +637,25 @@ test "a pasted line's no-break spaces are read as spaces" with scenarios {
   })
 }
 
+test "shelves that begin with byte order marks can be joined end to end" with scenarios {
+  set_time_limit(120s)
+  with_tool(() => {
+    write_file(
+      "shelf.txt",
+      "\u{feff}Square: N 80, E 80, S 80, W 80\r\n"
+        + "\u{feff}# Bought cards\r\n{factory}\r\n"
+        + "\u{feff}1-007: E 57, NW 12, N 20, NW 28, SW 28, S 20, SW 12\r\n",
+    )
+
+    expect listing_with_shelf("deck --first 4 -n 3") == [
+      "skipped 1-004: on the shelf as Factory",
+      "card-1-005.svg  easy    exposed edges 12, corners  6",
+      "card-1-006.svg  medium  exposed edges 10, corners  4",
+      "card-1-008.svg  expert  exposed edges  8, corners  3",
+    ]
+  })
+}
+
 // It's longer than a page, and its last line is unfinished.
 fn old_shelf() -> Text { "# Bought\r\n".repeat(200) + "Box: N 8, E 8, S 8, W 8" }
 
