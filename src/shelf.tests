@@ -183,6 +183,52 @@ test "a box is refused if it's blank, or would make its line look like two" {
   expect Label.parse(each("A: {triangle}", "A: {square}\nB", "A: B: {square}")) fails :like_a_line
 }
 
+// Asks --box about every character, and leaves out those that end a line.
+fn spaces_in_a_box() -> List<Char> {
+  var spaces = List<Char>()
+  for code in 0..=0x10ffff {
+    char = Char.of(u32(code)) else continue
+    label = Label.parse("a{char}b") catch _ { panic("two letters make a label") }
+    if label.text == "a b" and not LineEnd.all.any(end => end.text == "{char}") {
+      spaces.push(char)
+    }
+  }
+
+  spaces
+}
+
+test "whatever is a space in a box is one anywhere on the shelf" {
+  spaces = spaces_in_a_box()
+  expect [' ', '\t', '\u{a0}', '\u{3000}', '\u{feff}'].all(space => spaces.has(space))
+
+  // Each _ is a place where a space has to be, or may be.
+  pattern = "_\n_#_A:_N_1,_S_1\n_Old_house_:_N_8_,_E_8,_S_8,_W_8_\n_\n_#_B\n"
+    + "_\\#3_Box_2:_birds_1-007_:_E_10,_N_10,_SW_14_\n_"
+  run_together = "A:_E_10,_N_10,_SW_14_1-007:_N_8,_E_8,_S_8,_W_8"
+  plain = Shelf.parse(pattern.replace("_", " ")).entries
+  expect plain.map(entry => entry.name) == ["Old house", "#3 Box 2: birds 1-007"]
+  for space in spaces {
+    for gap in ["{space}", "{space}{space}", " {space}", "{space} "] {
+      expect Shelf.parse(pattern.replace("_", gap)).entries == plain
+      expect Shelf.parse(run_together.replace("_", gap)) fails BadLine { .. }
+      expect problem_with("_:_N_8,_S_8".replace("_", gap)) == "the name is empty"
+    }
+  }
+}
+
+test "shelves that are joined end to end have the cards of each" (
+  shelves: List<(Bool, List<(LineKind, LineEnd)>)>,
+) {
+  var joined = List<u8>(), all_names = List<Text>()
+  for (has_mark, lines) in shelves {
+    (contents, names) = typed(lines)
+    joined.extend(concat([if has_mark { "\u{feff}" } else { "" }, contents]))
+    all_names.extend(names)
+  }
+
+  expect names_on(joined) == all_names
+}
+
 // The parts of a box's text that a shelf could mistake for something else.
 table Scrap  | text: Str {
   word       | "Zoë"
