@@ -21,7 +21,7 @@
 9. The same silhouette, however it's turned or flipped, always gets the same grade and counts, and no
    solution of it gives away more than its key does.
 10. I'm never dealt a figure that's on my shelf, however it's turned, flipped or scaled, and
-    whichever line ends it was typed with.
+    whichever line ends and spaces it was typed with.
 11. Every card listed as saved is on the shelf, and no failed save or power cut loses or damages a
     line there.
 12. A series and number give the same card and key, with or without a shelf.
@@ -64,8 +64,8 @@
 - A length on the shelf is digits with at most one decimal point, so `.5` is one and `1e3` isn't. It
   may have any number of digits. A walk that's off by exactly 2%, or a share by exactly 0.02, is within
   the limit. A comma at the end of a walk makes a bad line.
-- On the shelf, a tab counts as a space, and a run of spaces as one, even inside a name. A comment may
-  be indented. Bytes that aren't UTF-8 are fine in a name or a comment, and are listed as U+FFFD.
+- On the shelf, a run of spaces counts as one, even inside a name. A comment may be indented.
+  Bytes that aren't UTF-8 are fine in a name or a comment, and are listed as U+FFFD.
 - A card is skipped if it pairs with the line of an earlier card of its own series, even from the same
   run. A card that `--first` or `--grade` leaves out is never listed as skipped, or put on the shelf.
 - An added line ends in a line feed, whatever the other lines end in. A last line that has no line end
@@ -79,6 +79,8 @@
 - In a box's text, a tab, a line break, any other kind of space or a byte order mark counts as a space.
   Those at its ends are dropped, and a run becomes one. The text may begin with a dash. Bytes that
   aren't UTF-8 become U+FFFD.
+- The zero-width characters U+200B to U+200D and U+2060 aren't spaces, in a box or on the shelf. But a
+  box or a line that has nothing else is blank.
 - A name runs to its line's last colon if the word before that is a card's name, which is digits, a
   hyphen and digits. But two lines that have run together are still a bad line. They're told by a walk
   after an earlier colon: steps in two directions, each followed by a comma.

@@ -87,7 +87,10 @@ end within 2% of its whole length from its start. Blank lines, and lines that be
 ignored. If a line is bad, the run names it, saves nothing and exits with 2.
 
 A line ends at a line feed, a carriage return, the two together, or any of Unicode's other line breaks:
-U+000B, U+000C, U+0085, U+2028 and U+2029. A file may mix them.
+U+000B, U+000C, U+0085, U+2028 and U+2029. A file may mix them. Within a line, a tab, a no-break space, any other
+kind of space or a byte order mark counts as a space, and a name is listed with plain ones. So you can
+paste lines in, or join two shelves end to end. Before you join them, see that the first one's last line
+has its line end, or it will run into the second's first.
 
 ### Entering a deck that's already printed
 There's no need to measure it. Run the command that made it again, with the shelf and a spare folder.

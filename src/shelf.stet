@@ -16,6 +16,12 @@ pub fn Shelf.new() -> Shelf { Shelf { entries: [], contents: [] } }
 // Lines are counted from 1, with the blank ones and the comments.
 pub data BadLine { number: Int, problem: Text }
 
+const byte_order_mark = "\u{feff}"
+
+// The text's words, one plain space apart. A box's text and a shelf's lines both go through this,
+// so that they agree on what a space is.
+fn tidy(text: Str) -> Text { unicode.words(text.replace(byte_order_mark, " ")).join(" ") }
+
 // A name's words are one space apart.
 fn last_word(name: Str) -> Str {
   claim name.ends_with(result) and not result.has(' ')
@@ -51,10 +57,11 @@ fn unescaped(name: Str) -> Str {
   if needs_backslash(name) { name.trim_prefix("\\") } else { name }
 }
 
+// The line has to be tidy.
 fn Entry.parse(line: Str, number: Int) -> Entry {
   (written_name, some(steps)) = cut_after_name(line)
     else fail BadLine { number, problem: "there's no colon after a name" }
-  name = unescaped(written_name.trim()).words().list().join(" ")
+  name = unescaped(written_name.trim())
   if name.is_empty() { fail BadLine { number, problem: "the name is empty" } }
   walk = Walk.parse(steps) catch BadWalk(e) { fail BadLine { number, problem: e.message() } }
   Entry { name, walk }
@@ -65,10 +72,11 @@ const line_ends: List<Char> = ['\n', '\r', '\u{b}', '\u{c}', '\u{85}', '\u{2028}
 
 // Names decide no match, so one in another encoding than UTF-8 does no harm.
 pub fn Shelf.parse(contents: [u8]) -> Shelf {
-  text = contents.utf8_lossy().trim_prefix(byte_order_mark).replace("\r\n", "\n")
+  text = contents.utf8_lossy().replace("\r\n", "\n")
   var entries = List<Entry>()
-  for at, line in unicode.split_where(text, char => line_ends.has(char)) {
-    if line.is_blank() or line.trim_start().starts_with("#") { continue }
+  for at, written in unicode.split_where(text, char => line_ends.has(char)) {
+    line = tidy(written)
+    if line.is_blank() or line.starts_with("#") { continue }
     entries.push(Entry.parse(line, at + 1))
   }
 
@@ -95,8 +103,6 @@ pub fn Shelf.find(self, card: Card) -> Finding {
   if names.any(name => last_word(name) == card.name()) { :as_itself } else { :as_another(first) }
 }
 
-const byte_order_mark = "\u{feff}"
-
 // What's written on a box's lid, as words that are one space apart.
 pub type Label { text: Text }
 
@@ -107,9 +113,7 @@ pub table BadLabel | problem: LogLine {
 
 pub fn Label.parse(text: Str) -> Label {
   if text.is_blank() { fail BadLabel.blank }
-
-  // A byte order mark would be dropped from a shelf's first line, and might uncover a # there.
-  tidied = unicode.words(text.replace(byte_order_mark, " ")).join(" ")
+  tidied = tidy(text)
   if has_a_line_in_it(tidied) { fail BadLabel.like_a_line }
   Label { text: tidied }
 }
