@@ -121,6 +121,15 @@ fn make_cards(options: Options, take owned: Shelf, box: Label?, attempts: Size) 
     last save_card(_, saved_card, _) returned _ and identical(saved_card, card)
   }
 
+  // Once a card has been looked up, the shelf is checked before that card is saved or listed.
+  claim before save_card(_, _, _) {
+    options.shelf is none or after Shelf.find(_, _) returned _ { Shelf.check_unchanged returned _ }
+  }
+
+  claim before Console.print(_) {
+    options.shelf is none or after Shelf.find(_, _) returned _ { Shelf.check_unchanged returned _ }
+  }
+
   claim if succeeds {
     io.save never failed and save_card.calls.size == options.count
   }

@@ -72,6 +72,8 @@ const line_ends: List<Char> = ['\n', '\r', '\u{b}', '\u{c}', '\u{85}', '\u{2028}
 
 // Names decide no match, so one in another encoding than UTF-8 does no harm.
 pub fn Shelf.parse(contents: [u8]) -> Shelf {
+  claim if succeeds { result.contents == contents }
+
   text = contents.utf8_lossy().replace("\r\n", "\n")
   var entries = List<Entry>()
   for at, written in unicode.split_where(text, char => line_ends.has(char)) {
@@ -153,6 +155,10 @@ fn as_change(take e: io.Error) -> io.Error {
 
 // Fails with `changed` unless the file still holds just what this run has read and added.
 pub fn Shelf.check_unchanged(self, path: Path) {
+  claim if succeeds {
+    last io.read(from, _) returned found and identical(from, path) and found == @contents
+  }
+
   // A pipe can't be read again, and trying could wait forever.
   if io.stat(path)?.kind is some(:pipe) { fail io.error(path, :not_file) }
   found = io.read(path) catch e { fail as_change(e) }
@@ -166,8 +172,15 @@ pub fn Shelf.add(edit self, card: Card, path: Path, box: Label? = none) {
   }
 
   claim Snapshot.replace_if_unchanged.calls.size <= 1
-  claim before Snapshot.replace_if_unchanged(_, replaced, _, _) { identical(replaced, path) }
-  claim if succeeds { Snapshot.replace_if_unchanged returned _ }
+  claim before Snapshot.replace_if_unchanged(expected, replaced, bytes, _) {
+    identical(replaced, path)
+      and expected.bytes == old @contents
+      and bytes.starts_with(old @contents)
+  }
+
+  claim if succeeds {
+    last Snapshot.replace_if_unchanged(_, _, bytes, _) returned _ and @contents == bytes
+  }
 
   // The line is read back with its rounding, so that it counts just as it will in a later run.
   line = line_for(card, box)
