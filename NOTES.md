@@ -59,8 +59,8 @@
 - A shelf's lines are read before the warning about A4 and before the folder is made. Its bytes are
   compared again before each card is saved or skipped, and as each line is added. Once a card's line
   has been added, that card is listed.
-- A shelf that's removed or moved during a run has changed, and isn't made again. A named pipe is
-  refused with 1, before any card is saved.
+- A shelf that's removed or moved during a run has changed, and isn't made again. A pipe or a device
+  is refused with 1, before any card is saved.
 - A length on the shelf is digits with at most one decimal point, so `.5` is one and `1e3` isn't. It
   may have any number of digits. A walk that's off by exactly 2%, or a share by exactly 0.02, is within
   the limit. A comma at the end of a walk makes a bad line.

@@ -159,8 +159,8 @@ pub fn Shelf.check_unchanged(self, path: Path) {
     last io.read(from, _) returned found and identical(from, path) and found == @contents
   }
 
-  // A pipe can't be read again, and trying could wait forever.
-  if io.stat(path)?.kind is some(:pipe) { fail io.error(path, :not_file) }
+  // A pipe or a terminal can't be read again, and trying could wait forever.
+  if io.stat(path)?.kind is some(:pipe | :char_device) { fail io.error(path, :not_file) }
   found = io.read(path) catch e { fail as_change(e) }
   if found != @contents { fail io.error(path, :changed) }
 }

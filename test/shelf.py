@@ -156,7 +156,7 @@ def check_a_line_counts_at_once():
     assert [line for line in listing if "skipped" in line] == ["skipped 2-272: on the shelf as 2-124"]
 
 
-def check_a_pipe_is_refused():
+def check_pipes_and_devices_are_refused():
     """Nothing writes to it a second time, so a run that read it again would never end."""
     os.mkfifo("pipe")
     command = [os.environ["PROGRAM"], "piped", "--shelf", "pipe"]
@@ -167,6 +167,9 @@ def check_a_pipe_is_refused():
         finally:
             process.kill()
     assert (process.returncode, listing) == (1, "") and "it's a pipe" in message, message
+    device = subprocess.run([*command[:-1], os.devnull], capture_output=True, text=True)
+    assert device.returncode == 1 and "or a device" in device.stderr, device.stderr
+    assert os.listdir("piped") == ["set-80mm.svg"]
 
 
 def seconds(options, shelf=None):
@@ -201,7 +204,7 @@ def main():
     check_odd_boxes()
     check_runs_add_up()
     check_a_line_counts_at_once()
-    check_a_pipe_is_refused()
+    check_pipes_and_devices_are_refused()
     check_speed(figures, rng)
 
 
