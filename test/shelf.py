@@ -18,6 +18,8 @@ sys.dont_write_bytecode = True
 from deck import area, polygons, sides
 
 POINTS = ["E", "NE", "N", "NW", "W", "SW", "S", "SE"]
+LINE_ENDS = ["\n", "\r", "\r\n", "\v", "\f", "\x85", "\u2028", "\u2029"]
+SPACES = " \t\xa0\u1680\u202f\u205f\u3000\ufeff" + "".join(map(chr, range(0x2000, 0x200B)))
 
 
 def run(folder, options, shelf=None, box=None):
@@ -41,6 +43,18 @@ def parse(line):
 
 def written(name, walk):
     return f"{name}: " + ", ".join(f"{POINTS[way]} {length:.9f}" for way, length in walk) + "\n"
+
+
+def retyped(text, rng):
+    """The same lines, each after a comment, with any line ends and any spaces."""
+    def gap(least):
+        return "".join(rng.choices(SPACES, k=rng.randint(least, 2)))
+
+    lines = [line for entry in text.splitlines() for line in ("# Next", entry)]
+    return "".join(
+        gap(0) + "".join(gap(1) if char == " " else char for char in line) + gap(0) + rng.choice(LINE_ENDS)
+        for line in lines
+    )
 
 
 def backward(walk):
@@ -86,14 +100,14 @@ def mismeasured(figure, rng):
     return rng.choice([walk, backward(walk)])
 
 
-def check_run(plain, figures, entries, count, box):
+def check_run(plain, figures, entries, count, box, rng):
     """Runs series 1 with a shelf of these entries. `plain` is its listing with no shelf."""
-    before = "".join(written(name, walk) for name, walk in entries)
-    Path("shelf").write_text(before)
+    before = retyped("".join(written(name, walk) for name, walk in entries), rng).encode()
+    Path("shelf").write_bytes(before)
     listing = run("deck", f"-n {count}", "shelf", box)
-    after = Path("shelf").read_text()
+    after = Path("shelf").read_bytes()
     assert after.startswith(before)
-    added = [parse(line) for line in after[len(before):].splitlines()]
+    added = [parse(line) for line in after[len(before):].decode().split("\n")[:-1]]
     assert len(added) == count
 
     expected, entries = [], list(entries)
@@ -128,7 +142,7 @@ def check_near_misses(plain, figures, rng, box):
         for name, figure in list(figures.items())[:30] for copy in range(2)
     ]
     rng.shuffle(entries)
-    listing = check_run(plain, figures, entries, 18, box)
+    listing = check_run(plain, figures, entries, 18, box, rng)
     assert sum(line.startswith("skipped") for line in listing) >= 3
 
 
