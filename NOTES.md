@@ -1,12 +1,9 @@
 # Notes
 
 ## Open questions about the spec
-- **What should a box that begins with `#` do?** Its lines are meant to begin with its text, but they'd
-  then be comments, and its cards would be dealt again, against rules 10 and 11. For now such a line
-  gets a backslash in front, as in `\#3 1-007: …`, and is listed as `#3 1-007`.
-- **May a name have a colon?** A name used to end at the first colon, but a box keeps its punctuation.
-  For now it may, if its last word is a card's name, as in `Box 2: birds 1-007`. A box that has a colon
-  and then the steps of a walk is refused, since its lines would look like two that had run together.
+- **Should a comment end at a byte order mark?** If a shelf's last line is a comment with no line end,
+  and another shelf is joined to it, that one's first line becomes part of the comment. If it's a card,
+  its figure can be dealt. For now a mark is a space there too, and README.md warns of this.
 
 ## Rules that must always hold
 1. Every figure uses all seven pieces, each once.
@@ -59,6 +56,7 @@
 - A shelf's lines are read before the warning about A4 and before the folder is made. Its bytes are
   compared again before each card is saved or skipped, and as each line is added. Once a card's line
   has been added, that card is listed.
+- An option that's given twice is named by its long name, so `-n` is called `--count`.
 - A shelf that's removed or moved during a run has changed, and isn't made again. A pipe or a device
   is refused with 1, before any card is saved.
 - A length on the shelf is digits with at most one decimal point, so `.5` is one and `1e3` isn't. It

@@ -86,6 +86,11 @@ Each step is N, NE, E, SE, S, SW, W or NW, a space and a length, such as 12 or 2
 end within 2% of its whole length from its start. Blank lines, and lines that begin with `#`, are
 ignored. If a line is bad, the run names it, saves nothing and exits with 2.
 
+So `#12 House: …` is a comment, and its figure can be dealt. **Put a backslash before a name that
+begins with `#`.** This card is listed as `#12 House`:
+
+    \#12 House: E 57, NW 12, N 20, NW 28, SW 28, S 20, SW 12
+
 A line ends at a line feed, a carriage return, the two together, or any of Unicode's other line breaks:
 U+000B, U+000C, U+0085, U+2028 and U+2029. A file may mix them. Within a line, a tab, a no-break space, any other
 kind of space or a byte order mark counts as a space, and a name is listed with plain ones. So you can
@@ -143,6 +148,9 @@ Proved, in exact coordinates of the form a + b√2:
   line's walk, and each side's share of the way round is within 0.02 of the walk's. No card is saved
   that matches a line that the run read when it began. A card goes on the shelf only once it's saved,
   and is listed as saved only after that.
+- **A changed shelf.** Before a card is saved or listed as skipped, the shelf is read again, and the run
+  goes on only if it holds just the bytes that were read and added. A line is added only by a library
+  call that's told to expect those bytes, and to keep them at the start of the file.
 - **Silent skips.** A card counts as being on the shelf under its own name just when that's the last
   word of a matching line's name.
 - **The comparisons** that fit pieces together are exact, in all eight directions.
@@ -155,8 +163,11 @@ coordinates stay in range, and that an outline has no loose ends, is checked as 
 The rules above rely on these jobs, which are only tested:
 - Counting the clues, and finding every solution of a silhouette.
 - Drawing the pages, since the proofs stop where exact coordinates become floating point.
-- Reading the options and the shelf's lines, handing them to the run, and giving the exit code.
-- Writing the right line, with its box, to the shelf that was named.
+- Reading the options and the shelf's lines, with any line ends and spaces, handing them to the run,
+  and giving the exit code and the message.
+- Checking the shelf that was named, and writing the right line to it, with its box.
+- That the library call leaves a changed shelf alone. That's tried with a change, and with a second
+  run, before each of a run's file operations. It misses an editor's save in the last instant.
 
 These are only tested too:
 - `--series` picks the series, and a series and number always give the same card.
@@ -172,6 +183,7 @@ These are only tested too:
 - A run that's stopped by a failed save or a power cut leaves each card, key and set whole, and no
   card without its key. One whose series runs out says so, and keeps the earlier cards. That's tried
   with one search for each card, in place of 500.
+- An option that's given twice is refused, and saving a shelf's own bytes over it never stops a run.
 - A run warns just when its pages are too large for A4.
 - Two runs never save different pages under one name.
 - A card's line on the shelf walks its silhouette as the card shows it, and counts at once. A card and
@@ -185,4 +197,4 @@ test/deck.py rechecks the geometry and the grades from the saved SVG files alone
 three series. test/solutions.py solves 60 saved cards with a solver of its own, and checks that each
 key is the most telling. slow/thousand.sh runs each on a thousand cards, in about ten minutes.
 test/shelf.py checks the skips against a plain model, on walks that are mismeasured by about the limit,
-with and without a box, and times a shelf of 2,000 lines.
+with and without a box, and with any line ends and spaces. It also times a shelf of 2,000 lines.
