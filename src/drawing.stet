@@ -30,22 +30,22 @@ table color(piece: Piece) -> Str {
 
 fn decimal(value: F64) -> Text { value.to_fixed(2).without_trailing_zeros() }
 
-fn polygon_points(corners: [Point], stance: Pose) -> Text {
+fn polygon_points(corners: [Point], pose: Pose) -> Text {
   corners
-    .map(corner => stance.place(corner))
+    .map(corner => pose.place(corner))
     .map(spot => "{decimal(spot.x * scale)},{decimal(spot.y * scale)}")
     .join(" ")
 }
 
 // This is given no pieces, so no seam can show, even to someone who opens the file in an editor.
-fn silhouette_art(silhouette: Outline, stance: Pose) -> Html {
-  "<polygon points=\"{polygon_points(silhouette.corners(), stance)}\" fill=\"{ink}\"/>"
+fn silhouette_art(silhouette: Outline, pose: Pose) -> Html {
+  "<polygon points=\"{polygon_points(silhouette.corners(), pose)}\" fill=\"{ink}\"/>"
 }
 
-fn pieces_art(tiles: [Tile], stance: Pose) -> Html {
+fn pieces_art(tiles: [Tile], pose: Pose) -> Html {
   var polygons = List<Html>()
   for tile in tiles {
-    points = polygon_points(tile.edges.map(edge => edge.from), stance)
+    points = polygon_points(tile.edges.map(edge => edge.from), pose)
     polygons.push("<polygon points=\"{points}\" fill=\"{color(tile.piece)}\"/>\n")
   }
 
@@ -86,7 +86,7 @@ fn page(captions: Captions, art: Html, size: Millimeters) -> Text {
 
 pub fn puzzle_side(card: Card, size: Millimeters) -> Text {
   captions = Captions {
-    title: "Series {card.seed}, No. {card.number}",
+    title: "Series {card.series}, No. {card.number}",
     label: card.puzzle.exposure.grade().title,
     note: "Cover the shape with all seven pieces.",
   }
@@ -97,7 +97,7 @@ pub fn puzzle_side(card: Card, size: Millimeters) -> Text {
 pub fn key(card: Card, size: Millimeters) -> Text {
   seen = card.puzzle.exposure
   captions = Captions {
-    title: "Series {card.seed}, No. {card.number}",
+    title: "Series {card.series}, No. {card.number}",
     label: "Key",
     note: "{seen.grade().title}: the outline shows {seen.edges.with_noun("edge", "edges")} and "
       + "{seen.corners.with_noun("corner", "corners")}, out of {rating.edge_count} of each.",

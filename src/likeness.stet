@@ -9,7 +9,7 @@ import ./surd { Surd }
 // The length of a side, and the turn at its end.
 data Stride { length: Surd, turn: Turn }
 
-// A walk around an outline. Moving or turning the outline only changes where the walk starts.
+// An outline's strides, in order. Moving or turning the outline only changes which comes first.
 pub type Profile { strides: List<Stride> }
 
 pub fn Profile.new(silhouette: Outline) -> Profile {
@@ -17,7 +17,7 @@ pub fn Profile.new(silhouette: Outline) -> Profile {
 
   sides = silhouette.sides
   prove every side in sides {
-    if side.length() returns length { motion.Number.of(length) == motion.length_of(side) }
+    if side.length() returns length { motion.WideSurd.of(length) == motion.length_of(side) }
   } by {
     motion.lengths_agree(side)
   }
@@ -33,13 +33,13 @@ pub fn Profile.new(silhouette: Outline) -> Profile {
 pub spec fn Profile.describes(self, silhouette: Outline) -> Bool {
   sides = silhouette.sides
   @strides.size == sides.size and every at in 0..sides.size {
-    motion.Number.of(@strides[at].length) == motion.length_of(sides[at])
+    motion.WideSurd.of(@strides[at].length) == motion.length_of(sides[at])
       and @strides[at].turn
         == sides[at].direction.turn_to(sides[motion.side_after(at, 1, false, sides.size)].direction)
   }
 }
 
-// The stride that's this many steps into a walk from side `start`. A mirror image meets the same
+// The stride that's this many steps on from side `start`. A mirror image meets the same
 // sides in reverse, so each ends in the turn that used to come before it.
 fn Profile.stride(self, start: Size, steps: Size, is_mirrored: Bool) -> Stride {
   count = @strides.size

@@ -4,7 +4,7 @@ import io
 import system
 import ./drawing { Millimeters }
 import ./rating { Grade }
-import ./series { Card, Number, RanOut, Series }
+import ./series { Card, CardNumber, RanOut, Series }
 import ./shelf { BadLine, Label, Shelf }
 
 // Nothing is removed or renamed, and each file is saved whole.
@@ -21,21 +21,22 @@ const usual_size = 80
 // Makes new tangram puzzles, and saves their cards, their keys and a set to cut out as SVG files.
 data Options {
   folder: cli.File,                // where to save them
-  count: Number = 12,              // how many cards to make
-  seed: Seed = 1,                  // which series to deal from
-  first: Number = 1,               // start at this card, to carry on from an earlier run
+  count: Count = 12,               // how many cards to make
+  series: SeriesNumber = 1,        // which series to deal from
+  first: CardNumber = 1,           // start at this card, to carry on from an earlier run
   grade: Grade?,                   // keep only the cards of this grade
   size: Millimeters = usual_size,  // the side of the square that the pieces make
   shelf: cli.File?,                // skip the figures in this file, and add the new cards to it
   box: cli.AnyText?,               // say on the shelf that the new cards go in this box
 } where box is none or shelf is not none, "--box needs --shelf"
 
-type Seed = Int where it >= 0
+type Count = Int where it >= 1
+type SeriesNumber = Int where it >= 0
 
 Options is cli.Cli {
   folder as "FOLDER",
   count as "-n --count",
-  seed as "--series",
+  series as "--series",
   first as "--first",
   grade as "--grade",
   size as "--size MM",
@@ -104,7 +105,7 @@ fn make_cards(options: Options, take owned: Shelf, box: Label?, attempts: Size) 
   }
 
   // They're cards that were asked for, in order, so none comes twice or from before --first.
-  claim before Series.new(seed) { seed == options.seed }
+  claim before Series.new(number) { number == options.series }
   claim before save_card(_, card, size) {
     size == options.size
       and card.number >= options.first
@@ -139,7 +140,7 @@ fn make_cards(options: Options, take owned: Shelf, box: Label?, attempts: Size) 
   io.save("{folder}/set-{options.size}mm.svg", drawing.set_to_cut_out(options.size))
 
   // Cards that aren't wanted are dealt too, so that those that are wanted never repeat them.
-  var deck = Series(options.seed), saved = 0
+  var deck = Series(options.series), saved = 0
   while saved < options.count {
     invariant every save_card(_, earlier, _) returned _ { earlier.number <= deck.dealt_count() }
 

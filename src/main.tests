@@ -288,11 +288,11 @@ test "two runs never save different pages under one name" with scenarios {
   set_time_limit(120s)
   with_tool(() => {
     var pages = Map<Text, List<u8>>(), runs = 0
-    for seed in [2, 5] {
+    for series_number in [2, 5] {
       for size in ["", "--size 8", "--size 60", "--size 80"] {
         for choice in ["-n 2", "-n 1 --first 2", "-n 1 --grade medium"] {
           runs += 1
-          expect run_command("deck{runs} --series {seed} {size} {choice}").exit_code == 0
+          expect run_command("deck{runs} --series {series_number} {size} {choice}").exit_code == 0
           for name, page in files_in("deck{runs}") {
             expect (name, pages.get_or_insert(name, page) == page) == (name, true)
           }
@@ -910,9 +910,9 @@ test "two runs at once lose none of a shelf's lines" with scenarios {
   set_time_limit(480s)
   with_tool(() => {
     before = "Box: N 8, E 8, S 8, W 8"
-    lines = [2, 5].map(seed => {
+    lines = [2, 5].map(series_number => {
       write_file("shelf.txt", "")
-      _ = listing_with_shelf("whole -n 1 --series {seed}")
+      _ = listing_with_shelf("whole -n 1 --series {series_number}")
       saved("shelf.txt")
     })
 

@@ -8,30 +8,32 @@ import ./plane { Direction, Edge, Point }
 import ./surd { Surd }
 
 // Like a Surd and a Point, but of any size.
-pub spec data Number { whole: Int, roots: Int }
-pub spec data Vector { x: Number, y: Number }
+pub spec data WideSurd { whole: Int, roots: Int }
+pub spec data Vector { x: WideSurd, y: WideSurd }
 
-pub spec fn Number.of(value: Surd) -> Number { Number { whole: value.whole, roots: value.roots } }
-
-spec fn Number.plus(self, other: Number) -> Number {
-  Number { whole: @whole + other.whole, roots: @roots + other.roots }
+pub spec fn WideSurd.of(value: Surd) -> WideSurd {
+  WideSurd { whole: value.whole, roots: value.roots }
 }
 
-spec fn Number.times(self, factor: Int) -> Number {
-  Number { whole: @whole * factor, roots: @roots * factor }
+spec fn WideSurd.plus(self, other: WideSurd) -> WideSurd {
+  WideSurd { whole: @whole + other.whole, roots: @roots + other.roots }
+}
+
+spec fn WideSurd.times(self, factor: Int) -> WideSurd {
+  WideSurd { whole: @whole * factor, roots: @roots * factor }
 }
 
 // Multiplies by the length of the direction's (dx, dy), which is 1 or √2.
-spec fn Number.stretched(self, direction: Direction) -> Number {
+spec fn WideSurd.stretched(self, direction: Direction) -> WideSurd {
   if direction.dx == 0 or direction.dy == 0 {
     self
   } else {
-    Number { whole: 2 * @roots, roots: @whole }
+    WideSurd { whole: 2 * @roots, roots: @whole }
   }
 }
 
 spec fn Vector.of(point: Point) -> Vector {
-  Vector { x: Number.of(point.x), y: Number.of(point.y) }
+  Vector { x: WideSurd.of(point.x), y: WideSurd.of(point.y) }
 }
 
 spec fn Vector.plus(self, other: Vector) -> Vector {
@@ -69,13 +71,14 @@ pub spec fn Motion.lays_side(self, side: Edge, image: Edge) -> Bool {
   }
 }
 
-// The side that's this many steps around a loop from `start`, going backward if it's flipped.
-pub spec fn side_after(start: Int, steps: Int, is_flipped: Bool, count: Int) -> Int {
-  at = if is_flipped { start - steps } else { start + steps }
+// The side that's this many steps around a loop from `start`.
+pub spec fn side_after(start: Int, steps: Int, is_backward: Bool, count: Int) -> Int {
+  at = if is_backward { start - steps } else { start + steps }
   if at < 0 { at + count } else if at >= count { at - count } else { at }
 }
 
-// Whether the motion lays each side on one of the image's, with side `start` on its first.
+// Whether the motion lays each side on one of the image's, with side `start` on its first. A flip
+// puts the sides in reverse order.
 pub spec fn Motion.lays(self, original: Outline, image: Outline, start: Int) -> Bool {
   count = original.sides.size
   image.sides.size == count and 0 <= start < count and every at in 0..count {

@@ -27,8 +27,8 @@ fn quadrilateral(slant: Direction, length: Surd) -> List<Step> {
   ]
 }
 
-// A counterclockwise walk around the piece. Only the parallelogram looks different when flipped.
-fn Piece.walk(self, is_flipped: Bool) -> List<Step> {
+// The piece's edges, going counterclockwise. Only the parallelogram looks different when flipped.
+fn Piece.steps(self, is_flipped: Bool) -> List<Step> {
   match self {
     :large_a | :large_b => right_triangle(Surd { whole: 8 })
     :medium => right_triangle(Surd { roots: 4 })
@@ -44,7 +44,7 @@ pub type Tile { pub readonly piece: Piece, pub readonly edges: List<Edge> }
   claim has_traditional_shape(@piece, @edges)
 
 // Whether the edges close into a polygon, given the square of each one's length and the turn at its
-// end. This is kept apart from `walk`, so that a slip there can't change it.
+// end. This is kept apart from `Piece.steps`, so that a slip there can't change it.
 spec fn is_polygon(edges: [Edge], squares: [Int], turns: [Int]) -> Bool {
   edges.size == squares.size == turns.size and every at in 0..edges.size {
     next = edges[if at + 1 == edges.size { 0 } else { at + 1 }]
@@ -71,7 +71,7 @@ pub fn Tile.new(piece: Piece, turn: Turn = 0, is_flipped: Bool = false) -> Tile 
   claim result.piece == piece
 
   var edges = List<Edge>(), from = Point {}
-  steps = piece.walk(is_flipped)
+  steps = piece.steps(is_flipped)
   for at, step in steps {
     invariant edges.size == at and follow(edges, steps, turn)
     invariant from == if at == 0 { Point {} } else { edges[at - 1].to }
@@ -82,7 +82,7 @@ pub fn Tile.new(piece: Piece, turn: Turn = 0, is_flipped: Bool = false) -> Tile 
     from = to
   }
 
-  proof a_walk_makes_its_piece(piece, is_flipped, turn, edges)
+  proof the_steps_make_their_piece(piece, is_flipped, turn, edges)
   Tile { piece, edges }
 }
 

@@ -7,7 +7,7 @@ fn level_edge(from: Int, to: Int, y: Int = 0) -> Edge {
 expect Point {}.moved(:north_west, Surd { roots: 4 }) == at(-4, 4)
 expect level_edge(8, 0).middle() == at(4, 0)
 
-test "a walk around an octagon ends exactly where it began" {
+test "the eight sides of an octagon end exactly where they began" {
   var point = at(3, 5)
   for direction in Direction.all { point = point.moved(direction, Surd { whole: 4 }) }
   expect point == at(3, 5)

@@ -1,7 +1,7 @@
 // Rates a figure by how much its outline gives away.
 import ./figure { Figure }
 import ./outline { Outline }
-import ./plane { Edge }
+import ./plane { Direction, Edge, Point }
 
 // Five triangles and two quadrilaterals have this many edges, and as many corners.
 pub const edge_count = 23
@@ -14,13 +14,15 @@ pub fn Exposure.tells_more_than(self, other: Exposure) -> Bool {
   (@clues(), @edges) > (other.clues(), other.edges)
 }
 
-// Each edge of a polygon, with the one before it. The corner is where the second begins.
-fn corners(polygon: [Edge]) -> List<(Edge, Edge)> {
-  List.filled_by(polygon.size, at => (polygon[(at + polygon.size - 1) % polygon.size], polygon[at]))
-}
+// Where a polygon turns, and which way its edges run before and after that.
+data Corner { point: Point, before: Direction, after: Direction }
 
-fn is_same_corner(a: (Edge, Edge), b: (Edge, Edge)) -> Bool {
-  a.1.from == b.1.from and a.0.direction == b.0.direction and a.1.direction == b.1.direction
+fn corners(polygon: [Edge]) -> List<Corner> {
+  List.filled_by(polygon.size, at => Corner {
+    point: polygon[at].from,
+    before: polygon[(at + polygon.size - 1) % polygon.size].direction,
+    after: polygon[at].direction,
+  })
 }
 
 // Counts the edges that no other piece lies along, and the corners that the outline shares.
@@ -29,9 +31,7 @@ pub fn exposure(figure: Figure, silhouette: Outline) -> Exposure {
   shown = corners(silhouette.sides)
   Exposure {
     edges: piece_edges.count(edge => outline.is_open(edge, piece_edges)),
-    corners: figure.tiles
-      .flat_map(tile => corners(tile.edges))
-      .count(corner => shown.any(other => is_same_corner(corner, other))),
+    corners: figure.tiles.flat_map(tile => corners(tile.edges)).count(corner => shown.has(corner)),
   }
 }
 

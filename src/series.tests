@@ -1,8 +1,8 @@
 import ./model
 import ./pose
 
-fn first_cards(seed: Int, count: Size) -> List<Card> {
-  var series = Series(seed), cards = List<Card>()
+fn first_cards(series_number: Int, count: Size) -> List<Card> {
+  var series = Series(series_number), cards = List<Card>()
   for _ in 0..count {
     cards.push(series.deal() catch _ { panic("a short series ran out") })
   }

@@ -31,8 +31,8 @@ fn last_word(name: Str) -> Str {
 }
 
 fn is_card_name(word: Str) -> Bool {
-  (seed, some(number)) = word.cut('-') else return false
-  [seed, number].all(part => not part.is_empty() and part.bytes.all(byte => byte.is_digit()))
+  (series, some(number)) = word.cut('-') else return false
+  [series, number].all(part => not part.is_empty() and part.bytes.all(byte => byte.is_digit()))
 }
 
 // Two lines that have run together would otherwise pass for one, and the first figure would be

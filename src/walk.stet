@@ -3,7 +3,7 @@
 part proofs/walk
 
 import big { Integer }
-import ./motion { Number }
+import ./motion { WideSurd }
 import ./outline { Outline }
 import ./plane { Direction, Edge, Turn }
 import ./surd { Surd }
@@ -147,8 +147,8 @@ fn shares_are_close(length: Integer, whole: Integer, side: Surd, perimeter: Surd
   claim result == differ_by_a_fiftieth_at_most(
     length.value(),
     whole.value(),
-    Number.of(side),
-    Number.of(perimeter),
+    WideSurd.of(side),
+    WideSurd.of(perimeter),
   )
 
   (fifty_lengths, fifty_wholes) = (length.mul_int(50), whole.mul_int(50))
@@ -157,11 +157,11 @@ fn shares_are_close(length: Integer, whole: Integer, side: Surd, perimeter: Surd
 }
 
 fn perimeter_of(silhouette: Outline) -> Surd {
-  claim Number.of(result) == way_round(silhouette.sides)
+  claim WideSurd.of(result) == way_round(silhouette.sides)
 
   var sum = Surd {}
   for at, side in silhouette.sides {
-    invariant Number.of(sum) == way_round(silhouette.sides[..at])
+    invariant WideSurd.of(sum) == way_round(silhouette.sides[..at])
 
     proof motion.lengths_agree(side)
     sum = sum.plus(side.length())

@@ -1,7 +1,7 @@
 // The lemmas behind likeness.stet's claims.
 part of likeness
 
-// Whether the other walk's stride `at` is the one that this walk has there, from `start`.
+// Whether the other profile's stride `at` is the one that this has there, from `start`.
 spec fn Profile.matches_at(self, other: Profile, start: Int, is_mirrored: Bool, at: Int) -> Bool {
   require 0 <= start < @strides.size == other.strides.size and 0 <= at < @strides.size
 

@@ -7,12 +7,12 @@ spec fn Vector.times(self, factor: Int) -> Vector {
 
 spec fn span(edge: Edge) -> Vector { Vector.of(edge.to).plus(Vector.of(edge.from).times(-1)) }
 
-spec fn ray(direction: Direction, step: Number) -> Vector {
+spec fn ray(direction: Direction, step: WideSurd) -> Vector {
   Vector { x: step.times(direction.dx), y: step.times(direction.dy) }
 }
 
 // How far an edge goes along each axis that it moves on.
-spec fn step_of(edge: Edge) -> Number {
+spec fn step_of(edge: Edge) -> WideSurd {
   if edge.direction.dx == 0 {
     span(edge).y.times(edge.direction.dy)
   } else {
@@ -20,12 +20,12 @@ spec fn step_of(edge: Edge) -> Number {
   }
 }
 
-pub spec fn length_of(edge: Edge) -> Number {
+pub spec fn length_of(edge: Edge) -> WideSurd {
   opaque
   step_of(edge).stretched(edge.direction)
 }
 
-spec fn Number.is_positive(self) -> Bool { surd.is_positive(@whole, @roots) }
+spec fn WideSurd.is_positive(self) -> Bool { surd.is_positive(@whole, @roots) }
 
 // Which way a side runs after the motion.
 pub spec fn Motion.aim(self, direction: Direction) -> Direction {
@@ -40,7 +40,7 @@ spec fn Motion.side_span(self, vector: Vector) -> Vector {
 }
 
 pub proof fn lengths_agree(edge: Edge) {
-  claim if edge.length() returns length { Number.of(length) == length_of(edge) }
+  claim if edge.length() returns length { WideSurd.of(length) == length_of(edge) }
 }
 
 proof fn an_edge_is_a_ray(edge: Edge) {
@@ -51,13 +51,13 @@ proof fn an_edge_is_a_ray(edge: Edge) {
   surd.rank_has_the_true_sign(step_of(edge).whole, step_of(edge).roots)
 }
 
-proof fn stretching_keeps_the_sign(number: Number, direction: Direction) {
+proof fn stretching_keeps_the_sign(number: WideSurd, direction: Direction) {
   require number.is_positive()
 
   claim number.stretched(direction).is_positive() and number.times(2).is_positive()
 }
 
-proof fn rays_differ(a: Direction, a_step: Number, b: Direction, b_step: Number) {
+proof fn rays_differ(a: Direction, a_step: WideSurd, b: Direction, b_step: WideSurd) {
   require a_step.is_positive() and b_step.is_positive()
 
   claim (ray(a, a_step) == ray(b, b_step)) == (a == b and a_step == b_step)
@@ -67,7 +67,7 @@ spec fn gain(heading: Direction, direction: Direction) -> Int {
   if heading.is_diagonal() and direction.is_diagonal() { 2 } else { 1 }
 }
 
-proof fn a_ray_turns_to_a_ray(motion: Motion, direction: Direction, step: Number) {
+proof fn a_ray_turns_to_a_ray(motion: Motion, direction: Direction, step: WideSurd) {
   claim motion.side_span(ray(direction, step))
     == ray(motion.aim(direction), step.times(gain(motion.heading, direction)))
   claim motion.aim(direction).is_diagonal()
@@ -76,7 +76,7 @@ proof fn a_ray_turns_to_a_ray(motion: Motion, direction: Direction, step: Number
   cases motion.heading, direction
 }
 
-proof fn a_stretched_ray_is_a_ray(direction: Direction, step: Number, heading: Direction) {
+proof fn a_stretched_ray_is_a_ray(direction: Direction, step: WideSurd, heading: Direction) {
   claim ray(direction, step).stretched(heading) == ray(direction, step.stretched(heading))
 }
 

@@ -94,8 +94,9 @@ proof fn four_steps_make_a_quadrilateral(
   prove edges[3].direction.turn_to(edges[0].direction) == 4 - Int(slant)
 }
 
-proof fn a_walk_makes_its_piece(piece: Piece, is_flipped: Bool, turn: Turn, edges: [Edge]) {
-  require edges.size == piece.walk(is_flipped).size and follow(edges, piece.walk(is_flipped), turn)
+proof fn the_steps_make_their_piece(piece: Piece, is_flipped: Bool, turn: Turn, edges: [Edge]) {
+  require edges.size == piece.steps(is_flipped).size
+    and follow(edges, piece.steps(is_flipped), turn)
 
   claim has_traditional_shape(piece, edges)
 

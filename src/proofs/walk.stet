@@ -6,22 +6,22 @@ part of walk
 spec fn differ_by_a_fiftieth_at_most(
   length: Int,
   whole: Int,
-  side: Number,
-  perimeter: Number,
+  side: WideSurd,
+  perimeter: WideSurd,
 ) -> Bool {
   opaque
-  gap = Number {
+  gap = WideSurd {
     whole: length * perimeter.whole - whole * side.whole,
     roots: length * perimeter.roots - whole * side.roots,
   }
 
-  limit = Number { whole: whole * perimeter.whole, roots: whole * perimeter.roots }
+  limit = WideSurd { whole: whole * perimeter.whole, roots: whole * perimeter.roots }
   not surd.is_positive(50 * gap.whole - limit.whole, 50 * gap.roots - limit.roots)
     and not surd.is_positive(-50 * gap.whole - limit.whole, -50 * gap.roots - limit.roots)
 }
 
-spec fn way_round(sides: [Edge]) -> Number {
-  Number {
+spec fn way_round(sides: [Edge]) -> WideSurd {
+  WideSurd {
     whole: sides.sum(side => motion.length_of(side).whole),
     roots: sides.sum(side => motion.length_of(side).roots),
   }
