@@ -3,7 +3,8 @@ import ./outline { Outline }
 
 type TestSnugness = Int where 1 <= it <= 12
 
-fn random_figure(seed: Int, snugness: Snugness) -> Figure {
+// Unlike samples.random_figure, this may have a hole or a slit.
+fn assembled(seed: Int, snugness: Snugness) -> Figure {
   var rng = random.new(seed)
   complete(Cluster(), snugness, edit rng)
 }
@@ -12,7 +13,7 @@ test "the pieces of a random figure cover its outline once over" (
   seed: u32,
   snugness: TestSnugness,
 ) {
-  figure = random_figure(seed, snugness)
+  figure = assembled(seed, snugness)
   for tile in figure.tiles {
     expect model.is_shaped_like(model.corners(tile.edges), tile.piece, F64(128).sqrt())
   }
@@ -29,7 +30,7 @@ test "each piece is joined to an earlier one at the ends or the middles of two e
   seed: u32,
   snugness: TestSnugness,
 ) {
-  tiles = random_figure(seed, snugness).tiles
+  tiles = assembled(seed, snugness).tiles
   for later in 1..7 {
     laid = tiles[..later].flat_map(tile => tile.edges)
     expect tiles[later].edges.any(edge => laid.any(host => {
@@ -45,7 +46,7 @@ test "snug figures have shorter outlines" {
   perimeters = [1, 12].map(snugness => {
     var total = 0.0
     for seed in 0..50 {
-      total += outline.border(random_figure(seed, snugness)).sum(part => part.length().to_float())
+      total += outline.border(assembled(seed, snugness)).sum(part => part.length().to_float())
     }
 
     total

@@ -30,11 +30,9 @@ test "a symmetric puzzle looks the same in a mirror beside its card" {
 }
 
 test "the square that the pieces come in isn't worth a card" {
-  square = Puzzle.of(samples.square()) else panic("the square has an outline")
+  square = samples.puzzle_of(samples.square())
   expect not is_worth_a_card(square, Brief { aim: :compact, style: :symmetric, sides: 4 })
 }
-
-fn puzzle_of(figure: Figure) -> Puzzle { Puzzle.of(figure) else panic("a copy fits as well") }
 
 test "a silhouette gets the same counts however it's solved, turned or flipped" (
   seed: u32,
@@ -43,6 +41,6 @@ test "a silhouette gets the same counts however it's solved, turned or flipped" 
 ) {
   puzzle = Puzzle.of(samples.random_figure(seed)) else return
   solutions = solver.solutions(puzzle.silhouette)
-  other = puzzle_of(samples.moved(solutions[seed % solutions.size], turn, is_flipped))
+  other = samples.puzzle_of(samples.moved(solutions[seed % solutions.size], turn, is_flipped))
   expect other.most_telling().exposure == puzzle.most_telling().exposure
 }

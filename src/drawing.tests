@@ -1,5 +1,6 @@
 // These read the SVG back, and measure it in millimeters as it would print.
 import ./design { Puzzle }
+import ./figure { Figure }
 import ./model { Spot }
 import ./samples
 import ./solver
@@ -59,13 +60,11 @@ test "the key's pieces match the set, and cover the card's one shape" (seed: u32
   }
 }
 
-fn rectangle_card(tiles: [Tile]) -> Card {
-  Card(3, 9, Puzzle.of(samples.figure_of(tiles)) else panic("it fits"))
-}
+fn card_of(figure: Figure) -> Card { Card(3, 9, samples.puzzle_of(figure)) }
 
 test "figures that differ only in their seams have the same puzzle side" {
-  rectangle = samples.outline_of(samples.figure_of(samples.rectangle_tiles()))
-  cards = solver.solutions(rectangle).map(solution => rectangle_card(solution.tiles))
+  rectangle = samples.outline_of(samples.rectangle())
+  cards = solver.solutions(rectangle).map(solution => card_of(solution))
   expect cards.size == 36
   expect Set.of(cards.map(card => puzzle_side(card, 80))).size == 1
 
@@ -74,7 +73,7 @@ test "figures that differ only in their seams have the same puzzle side" {
 }
 
 test "a card and its key say which they are" {
-  card = rectangle_card(samples.rectangle_tiles())
+  card = card_of(samples.rectangle())
   expect puzzle_side(card, 80).contains(">Series 3, No. 9<")
     and puzzle_side(card, 80).contains(">Hard<")
   expect key(card, 80).contains(">Series 3, No. 9<")

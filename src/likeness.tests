@@ -20,8 +20,7 @@ test "the same silhouette from other seams is recognized" {
   halves = [samples.tile_at(:large_a, 6, 0, 8), samples.tile_at(:large_b, 2, 8, 0)]
   other_way = Cluster.gather(halves + samples.rectangle_tiles()[2..])
   expect other_way.tiles.size == 7
-  expect Profile(outline_of(other_way))
-    .is_like(Profile(outline_of(samples.figure_of(samples.rectangle_tiles()))))
+  expect Profile(outline_of(other_way)).is_like(Profile(outline_of(samples.rectangle())))
 }
 
 test "figures are alike just when one can be laid on the other" {

@@ -12,7 +12,7 @@ test "the seven pieces of a rectangle merge into four sides" {
 }
 
 test "the traditional square merges into four equal sides" {
-  outline = Outline.of(samples.square()) else panic("the square has an outline")
+  outline = samples.outline_of(samples.square())
   expect outline.sides.map(side => side.length()) == List.filled(4, Surd { roots: 8 })
 }
 

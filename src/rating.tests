@@ -7,8 +7,7 @@ fn exposure_of(figure: Figure) -> Exposure { exposure(figure, samples.outline_of
 expect exposure_of(samples.square()) == Exposure { edges: 6, corners: 1 }
 
 // One large and one small triangle each have a corner of the rectangle.
-expect exposure_of(samples.figure_of(samples.rectangle_tiles()))
-  == Exposure { edges: 8, corners: 2 }
+expect exposure_of(samples.rectangle()) == Exposure { edges: 8, corners: 2 }
 
 table grade_for(clues: Size) -> Grade {
   0..=11  => :expert

@@ -1,6 +1,7 @@
-// Figures that are laid out by hand, for the tests to share.
+// Figures for the tests to share.
 import random
 import ./assemble
+import ./design { Puzzle }
 import ./figure { Cluster, Figure }
 import ./outline { Outline }
 import ./pieces { Piece, Tile }
@@ -34,8 +35,14 @@ pub fn rectangle_tiles() -> List<Tile> {
   ]
 }
 
+pub fn rectangle() -> Figure { figure_of(rectangle_tiles()) }
+
 pub fn outline_of(cluster: Cluster) -> Outline {
   Outline.of(cluster) else panic("the sample has no single outline")
+}
+
+pub fn puzzle_of(figure: Figure) -> Puzzle {
+  Puzzle.of(figure) else panic("the sample has no outline that fits a card")
 }
 
 // A figure that has an outline, which is loose or snug depending on the seed.

@@ -7,9 +7,7 @@ import ./samples
 const square = "N 80, E 80, S 80, W 80"
 const triangle = "E 10, N 10, SW 14"
 
-fn square_card() -> Card {
-  Card(1, 7, Puzzle.of(samples.square()) else panic("the square fits"))
-}
+fn square_card() -> Card { Card(1, 7, samples.puzzle_of(samples.square())) }
 
 fn names_on(contents: [u8]) -> List<Text> { Shelf.parse(contents).entries.map(entry => entry.name) }
 
@@ -145,7 +143,7 @@ test "any card's line has its name, and is found again however the figure lies" 
 ) {
   figure = samples.random_figure(seed)
   puzzle = Puzzle.of(figure) else return
-  image = Puzzle.of(samples.moved(figure, turn, is_flipped)) else panic("a copy fits too")
+  image = samples.puzzle_of(samples.moved(figure, turn, is_flipped))
   owned = Shelf.parse(line_for(Card(3, 1234, puzzle)))
   expect owned.find(Card(3, 1234, puzzle)) == :as_itself
   expect owned.find(Card(4, 1, image)) == :as_another("3-1234")

@@ -76,7 +76,7 @@ test "shares may differ by just 0.02, and no more" {
 }
 
 test "sides pair in order, and corners by their angles" {
-  rectangle = outline_of(samples.figure_of(samples.rectangle_tiles()))
+  rectangle = outline_of(samples.rectangle())
   expect Walk.parse("NE 1, SE 2, SW 1, NW 2").pairs_with(rectangle)
   expect Walk.parse("E 1, N 1, W 2, S 1, E 1").pairs_with(rectangle)
   expect not Walk.parse(
