@@ -8,7 +8,30 @@ fn with_tool(scene: fn()) {
   scenarios.run(main, autostart: false, files: [("taken", "a file")], scene)
 }
 
+// A real series takes thousands of cards to run out.
+fn main_with_one_attempt() -> u8 { run(attempts: 1) }
+
+fn with_short_series(scene: fn()) {
+  scenarios.run(main_with_one_attempt, autostart: false, scene)
+}
+
+// The lines that a run lists. It has to succeed, with no message.
+fn listing(arguments: Str) -> List<Text> {
+  outcome = run_command(arguments)
+  expect (outcome.exit_code, outcome.stderr) == (0, "")
+  outcome.stdout.lines().map(line => "{line}")
+}
+
+// The message of a run that has to be refused, with nothing listed.
+fn refusal(arguments: Str) -> Text {
+  outcome = run_command(arguments)
+  expect (outcome.exit_code, outcome.stdout) == (2, "")
+  outcome.stderr
+}
+
 fn saved(path: Str) -> Text { read_file(path) else panic("{path} wasn't saved") }
+
+fn has_folder(path: Str) -> Bool { main_host().edit_disk(disk => disk.is_folder(path)) }
 
 // The contents of each file in the folder, by its name.
 fn files_in(folder: Str) -> Map<Text, List<u8>> {
@@ -20,10 +43,54 @@ fn files_in(folder: Str) -> Map<Text, List<u8>> {
   found
 }
 
-fn listed_cards(arguments: Str) -> List<Text> {
-  outcome = run_command(arguments)
-  if outcome.exit_code != 0 { panic("{outcome.stderr}") }
-  outcome.stdout.lines().map(line => "{line.cut(' ').0}")
+fn names_on_shelf() -> List<Text> { saved("shelf.txt").lines().map(line => "{line.cut(':').0}") }
+
+// How a run lists the first cards of series 1.
+const series_one: List<Text> = [
+  "card-1-001.svg  easy    exposed edges 12, corners  7",
+  "card-1-002.svg  medium  exposed edges  9, corners  5",
+  "card-1-003.svg  hard    exposed edges  9, corners  4",
+  "card-1-004.svg  expert  exposed edges  7, corners  2",
+  "card-1-005.svg  easy    exposed edges 12, corners  6",
+  "card-1-006.svg  medium  exposed edges 10, corners  4",
+  "card-1-007.svg  hard    exposed edges  8, corners  4",
+  "card-1-008.svg  expert  exposed edges  8, corners  3",
+  "card-1-009.svg  easy    exposed edges 12, corners  6",
+  "card-1-010.svg  easy    exposed edges 11, corners  7",
+  "card-1-011.svg  hard    exposed edges  8, corners  5",
+  "card-1-012.svg  expert  exposed edges  8, corners  2",
+  "card-1-013.svg  easy    exposed edges 12, corners  7",
+]
+
+fn listed(number: CardNumber) -> Text { series_one[number - 1] }
+
+// These are the figures of cards 1-007 and 1-004, as measured by ruler.
+const house_walk = "E 57, NW 12, N 20, NW 28, SW 28, S 20, SW 12"
+const factory_walk = "E 24, NE 17, E 10, NE 24, NW 48, SW 48, SE 24, SW 17"
+const old_house = "Old house: {house_walk}"
+const factory = "Factory: {factory_walk}"
+
+// The walk that a run writes for card 1-007.
+const house_as_shelved = "NW 23.4, N 40.0, NW 56.6, SW 56.6, S 40.0, SW 23.4, E 113.1"
+
+// Its last step goes the wrong way, so it doesn't close.
+const misread_house = old_house.replace("SW 12", "SE 12")
+
+// No card has this figure.
+const small_square = "Box: N 8, E 8, S 8, W 8"
+
+// This series is quick to deal.
+const two_cards = "--series 2 -n 2"
+
+// The order in which a run of those two cards saves its files.
+const saving_order: List<Text> = [
+  "set-80mm.svg", "key-2-001.svg", "card-2-001.svg", "key-2-002.svg", "card-2-002.svg",
+]
+
+fn first_files(saves: Size, folder: Str) -> Map<Text, List<u8>> {
+  var files = files_in(folder)
+  files.retain((name, _) => saving_order[..saves].has(name))
+  files
 }
 
 fn warning(page: Str) -> Text {
@@ -32,10 +99,10 @@ fn warning(page: Str) -> Text {
 
 test "it saves each card with its key, and a set, and lists the cards" with scenarios {
   with_tool(() => {
-    listing = "card-5-001-100mm.svg  easy    exposed edges 11, corners  5\n"
+    stdout = "card-5-001-100mm.svg  easy    exposed edges 11, corners  5\n"
       + "card-5-002-100mm.svg  medium  exposed edges  9, corners  6\n"
     expect run_command("new/deck -n 2 --series 5 --size 100")
-      == CommandResult { stdout: listing, stderr: warning("230 by 301") }
+      == CommandResult { stdout, stderr: warning("230 by 301") }
 
     var deck = Series(5)
     for name in ["5-001-100mm", "5-002-100mm"] {
@@ -51,56 +118,42 @@ test "it saves each card with its key, and a set, and lists the cards" with scen
 
 test "a card is the same however it's asked for" with scenarios {
   with_tool(() => {
-    expect listed_cards("all -n 3") == ["card-1-001.svg", "card-1-002.svg", "card-1-003.svg"]
-    expect listed_cards("later -n 1 --first 3") == ["card-1-003.svg"]
-    expect listed_cards("medium -n 2 --grade medium") == ["card-1-002.svg", "card-1-006.svg"]
+    expect listing("all -n 3") == [listed(1), listed(2), listed(3)]
+    expect listing("later -n 1 --first 3") == [listed(3)]
+    expect listing("medium -n 2 --grade medium") == [listed(2), listed(6)]
     expect saved("later/card-1-003.svg") == saved("all/card-1-003.svg")
     expect saved("medium/card-1-002.svg") == saved("all/card-1-002.svg")
   })
 }
 
-fn listed_rating(series: Int, number: Int) -> Text {
-  listing = run_command("deck --series {series} --first {number} -n 1").stdout
-  (listing.cut_text(".svg  ").1 else panic("no card was listed")).trim()
-}
-
 test "a silhouette that two series share gets one grade, and the same counts" with scenarios {
   set_time_limit(120s)
   with_tool(() => {
-    expect listed_rating(8, 3) == "expert  exposed edges  8, corners  3"
-    expect listed_rating(18, 8) == "expert  exposed edges  8, corners  3"
+    expect listing("deck --series 8 --first 3 -n 1")
+      == ["card-8-003.svg  expert  exposed edges  8, corners  3"]
+    expect listing("deck --series 18 --first 8 -n 1")
+      == ["card-18-008.svg  expert  exposed edges  8, corners  3"]
   })
 }
 
 test "each card is listed with the counts of its most telling solution" with scenarios {
   set_time_limit(120s)
   with_tool(() => {
-    expect run_command("deck").stdout.lines() == [
-      "card-1-001.svg  easy    exposed edges 12, corners  7",
-      "card-1-002.svg  medium  exposed edges  9, corners  5",
-      "card-1-003.svg  hard    exposed edges  9, corners  4",
-      "card-1-004.svg  expert  exposed edges  7, corners  2",
-      "card-1-005.svg  easy    exposed edges 12, corners  6",
-      "card-1-006.svg  medium  exposed edges 10, corners  4",
-      "card-1-007.svg  hard    exposed edges  8, corners  4",
-      "card-1-008.svg  expert  exposed edges  8, corners  3",
-      "card-1-009.svg  easy    exposed edges 12, corners  6",
-      "card-1-010.svg  easy    exposed edges 11, corners  7",
-      "card-1-011.svg  hard    exposed edges  8, corners  5",
-      "card-1-012.svg  expert  exposed edges  8, corners  2",
-    ]
+    expect listing("deck") == series_one[..12]
 
-    expect listed_rating(2, 5) == "easy    exposed edges 11, corners  5"
-    expect listed_rating(4, 56) == "expert  exposed edges  7, corners  3"
+    expect listing("deck --series 2 --first 5 -n 1")
+      == ["card-2-005.svg  easy    exposed edges 11, corners  5"]
+    expect listing("deck --series 4 --first 56 -n 1")
+      == ["card-4-056.svg  expert  exposed edges  7, corners  3"]
   })
 }
 
 test "--grade goes by the most telling solution, whatever the card's number" with scenarios {
   set_time_limit(120s)
   with_tool(() => {
-    expect run_command("deck --grade expert --first 5 -n 4").stdout.lines() == [
-      "card-1-008.svg  expert  exposed edges  8, corners  3",
-      "card-1-012.svg  expert  exposed edges  8, corners  2",
+    expect listing("deck --grade expert --first 5 -n 4") == [
+      listed(8),
+      listed(12),
       "card-1-015.svg  expert  exposed edges  8, corners  3",
       "card-1-016.svg  expert  exposed edges  7, corners  3",
     ]
@@ -122,9 +175,8 @@ test "a second shelf doesn't replace the first" with scenarios {
   with_tool(() => {
     write_file("bought.txt", "{old_house}\n")
     write_file("ours.txt", "")
-    outcome = run_command("deck --first 7 -n 1 --shelf bought.txt --shelf ours.txt")
-    expect (outcome.exit_code, outcome.stdout) == (2, "")
-    expect outcome.stderr.starts_with("tangram: --shelf was given twice")
+    expect refusal("deck --first 7 -n 1 --shelf bought.txt --shelf ours.txt")
+      .starts_with("tangram: --shelf was given twice")
     expect files_in("deck").is_empty() and saved("ours.txt") == ""
   })
 }
@@ -143,12 +195,10 @@ test "any option that's given twice is refused by name, before anything is saved
       ("--shelf shelf.txt --shelf=shelf.txt", "--shelf"),
       ("--box Red --shelf shelf.txt --box Red", "--box"),
     ] {
-      outcome = run_command("deck {options}")
-      expect (outcome.exit_code, outcome.stdout) == (2, "")
-      expect outcome.stderr.starts_with("tangram: {name} was given twice")
+      expect refusal("deck {options}").starts_with("tangram: {name} was given twice")
     }
 
-    expect not main_host().edit_disk(disk => disk.is_folder("deck")) and saved("shelf.txt") == ""
+    expect not has_folder("deck") and saved("shelf.txt") == ""
   })
 }
 
@@ -184,23 +234,10 @@ test "the warning comes before anything is saved" with scenarios {
   })
 }
 
-// The order in which a run of two cards saves its files. This series is quick to deal.
-const two_cards = "--series 2 -n 2"
-
-const saving_order: List<Text> = [
-  "set-80mm.svg", "key-2-001.svg", "card-2-001.svg", "key-2-002.svg", "card-2-002.svg",
-]
-
 // What the run lists once this many of its files are saved.
 fn listing_after(saves: Size, whole: CommandResult) -> Text {
   cards = saving_order[..saves].count(name => name.starts_with("card"))
   whole.stdout.lines()[..cards].map(line => "{line}\n").join("")
-}
-
-fn first_files(saves: Size, folder: Str) -> Map<Text, List<u8>> {
-  var files = files_in(folder)
-  files.retain((name, _) => saving_order[..saves].has(name))
-  files
 }
 
 test "a file that can't be saved ends the run, and a second run finishes it" with scenarios {
@@ -324,11 +361,8 @@ test "a power cut in a run at another size leaves each card with its key" with s
   })
 }
 
-// A real series takes thousands of cards to run out.
-fn main_with_one_attempt() -> u8 { run(attempts: 1) }
-
 test "a series that runs out says where, and keeps the cards before that" with scenarios {
-  scenarios.run(main_with_one_attempt, autostart: false, () => {
+  with_short_series(() => {
     ended = "tangram: found no new figure for card 4, so this series ends there\n"
     whole = run_command("whole --series 2 -n 3")
     expect whole.exit_code == 0 and whole.stdout.lines().size == 3
@@ -347,40 +381,30 @@ test "two runs can fill one folder at once" with scenarios {
   with_tool(() => check_concurrent("deck -n 1", "deck -n 1 --series 2"))
 }
 
-// These are the figures of cards 1-007 and 1-004.
-const old_house = "Old house: E 57, NW 12, N 20, NW 28, SW 28, S 20, SW 12"
-const factory = "Factory: E 24, NE 17, E 10, NE 24, NW 48, SW 48, SE 24, SW 17"
-
 const bought_cards = "# Bought cards\r\n\r\n"
   + "Old house: e 30, nw 12, n 20, nw 28, sw 28, s 20, sw 12, e 27\r\n"
-  + "Factory :   E 24, NE 17, E 10, NE 24, NW 48, SW 48, SE 24, SW 17\r\n"
+  + "Factory :   {factory_walk}\r\n"
   + "Barn: E 28, NE 40, SE 80, W 57, S 28, W 85, N 28, NE 40\r\n"
   + "1-005: N 80, E 80, S 80, W 80\r\n"
   + "Chapel: N 4.5, SW 0.9, W 1.6, SW 2.2, SE 2.2, E 1.6, SE 0.9"
-
-fn listing_with_shelf(arguments: Str) -> List<Text> {
-  outcome = run_command("{arguments} --shelf shelf.txt")
-  if outcome.exit_code != 0 or outcome.stderr != "" { panic("{outcome.stderr}") }
-  outcome.stdout.lines().map(line => "{line}")
-}
 
 test "a figure on the shelf is skipped, and the other cards keep their numbers" with scenarios {
   set_time_limit(120s)
   with_tool(() => {
     write_file("shelf.txt", bought_cards)
-    expect listing_with_shelf("deck -n 10") == [
-      "card-1-001.svg  easy    exposed edges 12, corners  7",
-      "card-1-002.svg  medium  exposed edges  9, corners  5",
-      "card-1-003.svg  hard    exposed edges  9, corners  4",
+    expect listing("deck --shelf shelf.txt -n 10") == [
+      listed(1),
+      listed(2),
+      listed(3),
       "skipped 1-004: on the shelf as Factory",
-      "card-1-005.svg  easy    exposed edges 12, corners  6",
-      "card-1-006.svg  medium  exposed edges 10, corners  4",
+      listed(5),
+      listed(6),
       "skipped 1-007: on the shelf as Old house",
-      "card-1-008.svg  expert  exposed edges  8, corners  3",
-      "card-1-009.svg  easy    exposed edges 12, corners  6",
-      "card-1-010.svg  easy    exposed edges 11, corners  7",
-      "card-1-011.svg  hard    exposed edges  8, corners  5",
-      "card-1-012.svg  expert  exposed edges  8, corners  2",
+      listed(8),
+      listed(9),
+      listed(10),
+      listed(11),
+      listed(12),
     ]
 
     with_shelf = files_in("deck")
@@ -395,16 +419,14 @@ test "a card that the run wouldn't have saved isn't listed as skipped" with scen
   set_time_limit(120s)
   with_tool(() => {
     write_file("shelf.txt", bought_cards)
-    expect listed_cards("deck --shelf shelf.txt --first 5 -n 1") == ["card-1-005.svg"]
-    expect listed_cards("deck --shelf shelf.txt --grade medium -n 2")
-      == ["card-1-002.svg", "card-1-006.svg"]
+    expect listing("deck --shelf shelf.txt --first 5 -n 1") == [listed(5)]
+    expect listing("deck --shelf shelf.txt --grade medium -n 2") == [listed(2), listed(6)]
   })
 }
 
 test "a shelf that's missing, unreadable or bad is refused before any saving" with scenarios {
   with_tool(() => {
-    bad = "# Bought cards\nSquare: N 80, E 80, S 80, W 80\n"
-      + "Old house: E 57, NW 12, N 20, NW 28, SW 28, S 20, SE 12\n"
+    bad = "# Bought cards\nSquare: N 80, E 80, S 80, W 80\n{misread_house}\n"
     write_file("shelf.txt", bad)
     write_file("folder/locked.txt", "")
     main_host().edit_disk(disk => disk.denied = ["folder/locked.txt"])
@@ -423,43 +445,28 @@ test "a shelf that's missing, unreadable or bad is refused before any saving" wi
         == CommandResult { exit_code: 2, stderr: "tangram: \"{file}\": {problem}\n" }
     }
 
-    expect not main_host().edit_disk(disk => disk.is_folder("deck"))
+    expect not has_folder("deck")
     expect saved("shelf.txt") == bad and read_file("shelves.txt") is none
   })
 }
-
-fn names_on_shelf() -> List<Text> { saved("shelf.txt").lines().map(line => "{line.cut(':').0}") }
 
 test "each run with a shelf gives the next new cards" with scenarios {
   set_time_limit(240s)
   with_tool(() => {
     write_file("shelf.txt", "")
-    expect listing_with_shelf("deck -n 3") == [
-      "card-1-001.svg  easy    exposed edges 12, corners  7",
-      "card-1-002.svg  medium  exposed edges  9, corners  5",
-      "card-1-003.svg  hard    exposed edges  9, corners  4",
-    ]
+    expect listing("deck --shelf shelf.txt -n 3") == [listed(1), listed(2), listed(3)]
 
-    expect listing_with_shelf("deck -n 3") == [
-      "card-1-004.svg  expert  exposed edges  7, corners  2",
-      "card-1-005.svg  easy    exposed edges 12, corners  6",
-      "card-1-006.svg  medium  exposed edges 10, corners  4",
-    ]
+    expect listing("deck --shelf shelf.txt -n 3") == [listed(4), listed(5), listed(6)]
 
-    expect listing_with_shelf("deck --grade expert --size 60 -n 2") == [
+    expect listing("deck --shelf shelf.txt --grade expert --size 60 -n 2") == [
       "card-1-008-60mm.svg  expert  exposed edges  8, corners  3",
       "card-1-012-60mm.svg  expert  exposed edges  8, corners  2",
     ]
 
-    expect listing_with_shelf("deck -n 5") == [
-      "card-1-007.svg  hard    exposed edges  8, corners  4",
-      "card-1-009.svg  easy    exposed edges 12, corners  6",
-      "card-1-010.svg  easy    exposed edges 11, corners  7",
-      "card-1-011.svg  hard    exposed edges  8, corners  5",
-      "card-1-013.svg  easy    exposed edges 12, corners  7",
-    ]
+    expect listing("deck --shelf shelf.txt -n 5")
+      == [listed(7), listed(9), listed(10), listed(11), listed(13)]
 
-    expect listing_with_shelf("deck --series 2 --first 18 -n 2") == [
+    expect listing("deck --shelf shelf.txt --series 2 --first 18 -n 2") == [
       "card-2-018.svg  easy    exposed edges 11, corners  5",
       "skipped 2-019: on the shelf as 1-007",
       "card-2-020.svg  expert  exposed edges  8, corners  3",
@@ -474,11 +481,10 @@ test "each run with a shelf gives the next new cards" with scenarios {
 test "a card's line is in millimeters on an 80 mm card, after what was there" with scenarios {
   set_time_limit(120s)
   with_tool(() => {
-    before = concat(["\u{feff}# Caf", [0xe9], "\r\nBox: N 8, E 8, S 8, W 8"])
+    before = concat(["\u{feff}# Caf", [0xe9], "\r\n{small_square}"])
     write_file("shelf.txt", before)
-    _ = listing_with_shelf("deck --first 7 -n 1 --size {each(80, 33)}")
-    expect read_file_bytes("shelf.txt")
-      == concat([before, "\n1-007: NW 23.4, N 40.0, NW 56.6, SW 56.6, S 40.0, SW 23.4, E 113.1\n"])
+    _ = listing("deck --shelf shelf.txt --first 7 -n 1 --size {each(80, 33)}")
+    expect read_file_bytes("shelf.txt") == concat([before, "\n1-007: {house_as_shelved}\n"])
   })
 }
 
@@ -486,28 +492,23 @@ test "a skipped card is listed with the box that its figure went in" with scenar
   set_time_limit(240s)
   with_tool(() => {
     write_file("shelf.txt", "")
-    expect listing_with_shelf(`deck --box "Blue box" --first 7 -n 1`)
-      == ["card-1-007.svg  hard    exposed edges  8, corners  4"]
-    expect saved("shelf.txt")
-      == "Blue box 1-007: NW 23.4, N 40.0, NW 56.6, SW 56.6, S 40.0, SW 23.4, E 113.1\n"
-    expect listing_with_shelf(`deck --box "  Zoë's   tin (spring, 2027) " --first 7 -n 1`)
-      == ["card-1-008.svg  expert  exposed edges  8, corners  3"]
-    expect listing_with_shelf("deck --series 2 --first 18 -n 2") == [
+    expect listing(`deck --shelf shelf.txt --box "Blue box" --first 7 -n 1`) == [listed(7)]
+    expect saved("shelf.txt") == "Blue box 1-007: {house_as_shelved}\n"
+    expect listing(`deck --shelf shelf.txt --box "  Zoë's   tin (spring, 2027) " --first 7 -n 1`)
+      == [listed(8)]
+    expect listing("deck --shelf shelf.txt --series 2 --first 18 -n 2") == [
       "card-2-018.svg  easy    exposed edges 11, corners  5",
       "skipped 2-019: on the shelf as Blue box 1-007",
       "card-2-020.svg  expert  exposed edges  8, corners  3",
     ]
 
-    expect listing_with_shelf(`deck --box "Red box" --series 3 --first 27 -n 2`) == [
+    expect listing(`deck --shelf shelf.txt --box "Red box" --series 3 --first 27 -n 2`) == [
       "card-3-027.svg  hard    exposed edges  9, corners  4",
       "skipped 3-028: on the shelf as Zoë's tin (spring, 2027) 1-008",
       "card-3-029.svg  easy    exposed edges 11, corners  6",
     ]
 
-    expect listing_with_shelf("deck --first 6 -n 2") == [
-      "card-1-006.svg  medium  exposed edges 10, corners  4",
-      "card-1-009.svg  easy    exposed edges 12, corners  6",
-    ]
+    expect listing("deck --shelf shelf.txt --first 6 -n 2") == [listed(6), listed(9)]
 
     expect names_on_shelf().join("; ")
       == "Blue box 1-007; Zoë's tin (spring, 2027) 1-008; 2-018; 2-020; "
@@ -518,18 +519,15 @@ test "a skipped card is listed with the box that its figure went in" with scenar
 test "a card is skipped silently only if a matching name ends in its own" with scenarios {
   set_time_limit(120s)
   with_tool(() => {
-    house = "E 57, NW 12, N 20, NW 28, SW 28, S 20, SW 12"
     barn = "NE 28, N 40, NW 57, SW 57, S 40, SW 28, E 80"
     write_file(
       "shelf.txt",
-      "Blue box 11-007: {house}\n1-007 copy: {house}\n"
+      "Blue box 11-007: {house_walk}\n1-007 copy: {house_walk}\n"
         + "Old barn: {barn}\nTop drawer 1-008: {barn}\n",
     )
 
-    expect listing_with_shelf("deck --box Attic --first 7 -n 1") == [
-      "skipped 1-007: on the shelf as Blue box 11-007",
-      "card-1-009.svg  easy    exposed edges 12, corners  6",
-    ]
+    expect listing("deck --shelf shelf.txt --box Attic --first 7 -n 1")
+      == ["skipped 1-007: on the shelf as Blue box 11-007", listed(9)]
   })
 }
 
@@ -559,12 +557,10 @@ test "a bad box, or one without a shelf, is refused before anything is saved" wi
       ),
       ("--box 'Blue box'", "needs --shelf"),
     ] {
-      outcome = run_command("deck {options}")
-      expect (outcome.exit_code, outcome.stdout) == (2, "")
-      expect outcome.stderr.starts_with("tangram: --box {problem}")
+      expect refusal("deck {options}").starts_with("tangram: --box {problem}")
     }
 
-    expect not main_host().edit_disk(disk => disk.is_folder("deck")) and saved("shelf.txt") == ""
+    expect not has_folder("deck") and saved("shelf.txt") == ""
   })
 }
 
@@ -573,17 +569,14 @@ test "a shelf with old Mac line ends is read, and added to with line feeds" with
   with_tool(() => {
     before = "# Bought cards\r{old_house}\r{factory}\r"
     write_file("shelf.txt", before)
-    expect listing_with_shelf("deck --first 4 -n 2") == [
-      "skipped 1-004: on the shelf as Factory",
-      "card-1-005.svg  easy    exposed edges 12, corners  6",
-      "card-1-006.svg  medium  exposed edges 10, corners  4",
-    ]
+    expect listing("deck --shelf shelf.txt --first 4 -n 2")
+      == ["skipped 1-004: on the shelf as Factory", listed(5), listed(6)]
 
-    expect listing_with_shelf("deck --first 4 -n 2") == [
+    expect listing("deck --shelf shelf.txt --first 4 -n 2") == [
       "skipped 1-004: on the shelf as Factory",
       "skipped 1-007: on the shelf as Old house",
-      "card-1-008.svg  expert  exposed edges  8, corners  3",
-      "card-1-009.svg  easy    exposed edges 12, corners  6",
+      listed(8),
+      listed(9),
     ]
 
     added = saved("shelf.txt").strip_prefix(before) else panic("the old lines have changed")
@@ -597,7 +590,7 @@ test "a bad line's number counts every kind of line end" with scenarios {
     write_file(
       "shelf.txt",
       "# Bought cards\r\n\rSquare: N 80, E 80, S 80, W 80\n# From the sale\u{2028}"
-        + "Old house: E 57, NW 12, N 20, NW 28, SW 28, S 20, SE 12\r",
+        + "{misread_house}\r",
     )
 
     expect run_command("deck --shelf shelf.txt") == CommandResult {
@@ -612,12 +605,8 @@ test "a name that begins with # is a comment, unless it has a backslash" with sc
   set_time_limit(120s)
   with_tool(() => {
     write_file("shelf.txt", "#12 {old_house}\r\\#4 {factory}\r")
-    expect listing_with_shelf("deck --first 4 -n 3") == [
-      "skipped 1-004: on the shelf as #4 Factory",
-      "card-1-005.svg  easy    exposed edges 12, corners  6",
-      "card-1-006.svg  medium  exposed edges 10, corners  4",
-      "card-1-007.svg  hard    exposed edges  8, corners  4",
-    ]
+    expect listing("deck --shelf shelf.txt --first 4 -n 3")
+      == ["skipped 1-004: on the shelf as #4 Factory", listed(5), listed(6), listed(7)]
   })
 }
 
@@ -630,10 +619,8 @@ test "a pasted line's no-break spaces are read as spaces" with scenarios {
         + "Old\u{a0}house:\u{a0}E 57, NW\u{202f}12, N 20,\u{2003}NW 28, SW 28, S 20, SW 12\u{a0}\n",
     )
 
-    expect listing_with_shelf("deck --first 7 -n 1") == [
-      "skipped 1-007: on the shelf as Old house",
-      "card-1-008.svg  expert  exposed edges  8, corners  3",
-    ]
+    expect listing("deck --shelf shelf.txt --first 7 -n 1")
+      == ["skipped 1-007: on the shelf as Old house", listed(8)]
   })
 }
 
@@ -644,20 +631,16 @@ test "shelves that begin with byte order marks can be joined end to end" with sc
       "shelf.txt",
       "\u{feff}Square: N 80, E 80, S 80, W 80\r\n"
         + "\u{feff}# Bought cards\r\n{factory}\r\n"
-        + "\u{feff}1-007: E 57, NW 12, N 20, NW 28, SW 28, S 20, SW 12\r\n",
+        + "\u{feff}1-007: {house_walk}\r\n",
     )
 
-    expect listing_with_shelf("deck --first 4 -n 3") == [
-      "skipped 1-004: on the shelf as Factory",
-      "card-1-005.svg  easy    exposed edges 12, corners  6",
-      "card-1-006.svg  medium  exposed edges 10, corners  4",
-      "card-1-008.svg  expert  exposed edges  8, corners  3",
-    ]
+    expect listing("deck --shelf shelf.txt --first 4 -n 3")
+      == ["skipped 1-004: on the shelf as Factory", listed(5), listed(6), listed(8)]
   })
 }
 
 // It's longer than a page, and its last line is unfinished.
-fn old_shelf() -> Text { "# Bought\r\n".repeat(200) + "Box: N 8, E 8, S 8, W 8" }
+fn old_shelf() -> Text { "# Bought\r\n".repeat(200) + small_square }
 
 // What the shelf holds once a run has added this many of a whole run's lines.
 fn shelf_after(cards: Size, whole_shelf: Str) -> Text {
@@ -722,11 +705,11 @@ test "a power cut or a disk fault at any step keeps the shelf whole" with scenar
 
       // Each listed card has its line, and each line has its card and its key.
       shelved = saved(file).lines().size - old_shelf().lines().size
-      listed = cut.stdout.lines().size
+      listed_count = cut.stdout.lines().size
       expect saved(file) == shelf_after(shelved, whole_shelf)
-      expect whole.stdout.starts_with(cut.stdout) and listed <= shelved
+      expect whole.stdout.starts_with(cut.stdout) and listed_count <= shelved
       is_unreadable = is_power_cut and changes == 0
-      expect cut.exit_code == if is_unreadable { 2 } else if listed == 2 { 0 } else { 1 }
+      expect cut.exit_code == if is_unreadable { 2 } else if listed_count == 2 { 0 } else { 1 }
       if shelved > 0 {
         expect first_files(1 + 2 * shelved, folder) == first_files(1 + 2 * shelved, "whole")
       }
@@ -909,17 +892,16 @@ test "after a change to the shelf at any step, no more cards are saved or listed
 test "two runs at once lose none of a shelf's lines" with scenarios {
   set_time_limit(480s)
   with_tool(() => {
-    before = "Box: N 8, E 8, S 8, W 8"
     lines = [2, 5].map(series_number => {
       write_file("shelf.txt", "")
-      _ = listing_with_shelf("whole -n 1 --series {series_number}")
+      _ = listing("whole --shelf shelf.txt -n 1 --series {series_number}")
       saved("shelf.txt")
     })
 
     // The exit codes, and what was added. A run either adds its line, or stops and says why.
     var operation = 1, endings = Set<(Int, Int, Text)>()
     loop {
-      write_file("shelf.txt", before)
+      write_file("shelf.txt", small_square)
       (first, some(second)) = sim.pause_at_file_operation(
         operation,
         5s,
@@ -932,7 +914,8 @@ test "two runs at once lose none of a shelf's lines" with scenarios {
           == if outcome.exit_code == 0 { (1, "") } else { (0, shelf_changed) }
       }
 
-      added = saved("shelf.txt").strip_prefix("{before}\n") else panic("the old line was lost")
+      added =
+        saved("shelf.txt").strip_prefix("{small_square}\n") else panic("the old line was lost")
       endings.add((first.exit_code, second.exit_code, added))
       operation += 1
     }
