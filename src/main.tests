@@ -730,56 +730,13 @@ test "a power cut or a disk fault at any step keeps the shelf whole" with scenar
 const shelf_changed =
   "tangram: shelf.txt changed during the run, so cards already listed may be missing from it\n"
 
-// Someone who follows the list, and types a line on the shelf as a certain card appears. If they
-// opened it before the run, when it was empty, that's all that they save.
-type Editor { card: Text, typed: Text, has_old_copy: Bool }
+// A run's options, and what its shelf holds when it begins.
+data Plan { options: Text, shelf: Text }
 
-Editor is Console {
-  fn print(self, line: Str) {
-    Console.print(line)
-    if line.starts_with(@card) {
-      @save() catch e { panic("{e}") }
-    }
-  }
-
-  forward line
+fn Plan.run(self, folder: Str) -> CommandResult {
+  write_file("shelf.txt", @shelf)
+  run_command("{folder} {@options} --shelf shelf.txt")
 }
-
-fn Editor.save(self) {
-  file = io.Folder.open_to_edit(".").open_to_write("shelf.txt")
-  if @has_old_copy { file.resize(0) }
-  file.add("{@typed}\n")
-}
-
-fn main_with_old_copy_saved() -> u8 {
-  with Console = Editor { card: "card-1-003", typed: "# Mine", has_old_copy: true } { main() }
-}
-
-fn main_with_house_added() -> u8 {
-  with Console = Editor { card: "card-1-001", typed: old_house, has_old_copy: false } { main() }
-}
-
-test "a run stops if an old copy is saved over its shelf" with scenarios {
-  set_time_limit(120s)
-  scenarios.run(main_with_old_copy_saved, autostart: false, files: [("shelf.txt", "")], () => {
-    outcome = run_command("deck --shelf shelf.txt -n 8")
-    expect (outcome.exit_code, outcome.stdout.lines().size, outcome.stderr) == (1, 3, shelf_changed)
-    expect saved("shelf.txt") == "# Mine\n" and read_file("deck/key-1-004.svg") is none
-  })
-}
-
-test "a run stops if a figure is added to its shelf" with scenarios {
-  set_time_limit(120s)
-  scenarios.run(main_with_house_added, autostart: false, files: [("shelf.txt", "")], () => {
-    outcome = run_command("deck --shelf shelf.txt -n 8")
-    expect (outcome.exit_code, outcome.stdout.lines().size, outcome.stderr) == (1, 1, shelf_changed)
-    expect names_on_shelf() == ["1-001", "Old house"] and read_file("deck/key-1-002.svg") is none
-  })
-}
-
-// This is card 2-002's figure, so a run of two cards saves one, skips one and saves one.
-const second_card =
-  "Bought: E 120, NW 28.3, NE 28.3, NW 28.3, SW 28.3, N 80, SW 56.6, S 40, SW 56.6\n"
 
 fn put_shelf(contents: Text?) {
   if contents is some(text) {
@@ -789,10 +746,10 @@ fn put_shelf(contents: Text?) {
   }
 }
 
-// How far a run had got when its shelf was saved, and how it ended.
+// How far a run had got when its shelf was edited, and how it ended.
 data EditedRun {
-  shelf_before: Text,
-  shelf_after: Text?,
+  shelf_before_edit: Text,
+  shelf_as_edited: Text?,
   pages_begun: Size,
   was_replacing_shelf: Bool,
   outcome: CommandResult,
@@ -800,12 +757,16 @@ data EditedRun {
 
 // Pauses a run before one of its file operations, and saves what `change` makes of its shelf.
 // Returns none if the run has fewer operations than that.
-fn run_with_edit(folder: Str, operation: Int, change: concurrent fn(Str) -> Text?) -> EditedRun? {
-  write_file("shelf.txt", second_card)
+fn Plan.run_with_edit(
+  self,
+  folder: Str,
+  operation: Int,
+  change: concurrent fn(Str) -> Text?,
+) -> EditedRun? {
   (outcome, seen) = sim.pause_at_file_operation(
     operation,
     1m,
-    () => run_command("{folder} {two_cards} --shelf shelf.txt"),
+    () => @run(folder),
     _ => {
       before = saved("shelf.txt")
       put_shelf(change(before))
@@ -817,18 +778,52 @@ fn run_with_edit(folder: Str, operation: Int, change: concurrent fn(Str) -> Text
     },
   )
 
-  (shelf_before, shelf_after, pages_begun, was_replacing_shelf) = try seen
-  EditedRun { shelf_before, shelf_after, pages_begun, was_replacing_shelf, outcome }
+  (shelf_before_edit, shelf_as_edited, pages_begun, was_replacing_shelf) = try seen
+  EditedRun { shelf_before_edit, shelf_as_edited, pages_begun, was_replacing_shelf, outcome }
+}
+
+// Runs eight cards onto an empty shelf, and edits it as soon as this many have been listed. That's
+// where a run of just that many would end.
+fn edit_after(cards: Count, change: concurrent fn(Str) -> Text?) -> CommandResult {
+  start = sim.file_operations()
+  _ = Plan { options: "-n {cards}", shelf: "" }.run("shorter")
+  operations = sim.file_operations() - start
+  edited = Plan { options: "-n 8", shelf: "" }.run_with_edit("deck", operations + 1, change)
+  (edited else panic("a longer run has more operations")).outcome
+}
+
+test "a run stops if an old copy is saved over its shelf" with scenarios {
+  set_time_limit(120s)
+  with_tool(() => {
+    outcome = edit_after(3, _ => "# Mine\n")
+    expect (outcome.exit_code, outcome.stdout.lines().size, outcome.stderr) == (1, 3, shelf_changed)
+    expect saved("shelf.txt") == "# Mine\n" and read_file("deck/key-1-004.svg") is none
+  })
+}
+
+test "a run stops if a figure is added to its shelf" with scenarios {
+  set_time_limit(120s)
+  with_tool(() => {
+    outcome = edit_after(1, text => "{text}{old_house}\n")
+    expect (outcome.exit_code, outcome.stdout.lines().size, outcome.stderr) == (1, 1, shelf_changed)
+    expect names_on_shelf() == ["1-001", "Old house"] and read_file("deck/key-1-002.svg") is none
+  })
+}
+
+// The shelf has card 2-002's figure, so the run saves one card, skips one and saves one.
+const with_a_skip = Plan {
+  options: two_cards,
+  shelf: "Bought: E 120, NW 28.3, NE 28.3, NW 28.3, SW 28.3, N 80, SW 56.6, S 40, SW 56.6\n",
 }
 
 test "saving the same bytes at any step changes nothing" with scenarios {
   set_time_limit(240s)
   with_tool(() => {
-    write_file("shelf.txt", second_card)
-    whole = run_command("whole {two_cards} --shelf shelf.txt")
+    whole = with_a_skip.run("whole")
     whole_shelf = saved("shelf.txt")
     var operation = 1
-    while run_with_edit("deck{operation}", operation, text => "{text}") is some(edited) {
+    while with_a_skip.run_with_edit("deck{operation}", operation, text => "{text}")
+        is some(edited) {
       expect edited.outcome == whole and saved("shelf.txt") == whole_shelf
       operation += 1
     }
@@ -850,14 +845,13 @@ table Change.of(self, shelf: Str) -> Text? {
 test "after a change to the shelf at any step, no more cards are saved or listed" with scenarios {
   set_time_limit(240s)
   with_tool(() => {
-    write_file("shelf.txt", second_card)
-    whole = run_command("whole {two_cards} --shelf shelf.txt")
+    whole = with_a_skip.run("whole")
     whole_shelf = saved("shelf.txt")
     var operation = 0, stops = Set<(Int, Int)>()
     loop {
       operation += 1
       (folder, change) = ("deck{operation}", Change.all[operation % Change.all.size])
-      edited = run_with_edit(folder, operation, text => change.of(text)) else break
+      edited = with_a_skip.run_with_edit(folder, operation, text => change.of(text)) else break
 
       // Until the set is begun, the run may not have read its shelf yet.
       if edited.pages_begun == 0 { continue }
@@ -869,15 +863,15 @@ test "after a change to the shelf at any step, no more cards are saved or listed
         continue
       }
 
-      expect read_file("shelf.txt") == edited.shelf_after
-      if edited.shelf_before == whole_shelf {
+      expect read_file("shelf.txt") == edited.shelf_as_edited
+      if edited.shelf_before_edit == whole_shelf {
         expect edited.outcome == whole
         continue
       }
 
       expect (edited.outcome.exit_code, edited.outcome.stderr) == (1, shelf_changed)
       expect whole.stdout.starts_with(edited.outcome.stdout)
-      expect edited.outcome.stdout.count("card-") == edited.shelf_before.lines().size - 1
+      expect edited.outcome.stdout.count("card-") == edited.shelf_before_edit.lines().size - 1
       expect files_in(folder).size <= edited.pages_begun + 2
       stops.add((edited.outcome.stdout.lines().size, files_in(folder).size))
     }
