@@ -4,37 +4,37 @@ import server/scenarios {
 }
 import sim
 
-fn with_tool(scene: fn()) {
+pub fn with_tool(scene: fn()) {
   scenarios.run(main, autostart: false, files: [("taken", "a file")], scene)
 }
 
 // A real series takes thousands of cards to run out.
 fn main_with_one_attempt() -> u8 { run(attempts: 1) }
 
-fn with_short_series(scene: fn()) {
+pub fn with_short_series(scene: fn()) {
   scenarios.run(main_with_one_attempt, autostart: false, scene)
 }
 
 // The lines that a run lists. It has to succeed, with no message.
-fn listing(arguments: Str) -> List<Text> {
+pub fn listing(arguments: Str) -> List<Text> {
   outcome = run_command(arguments)
   expect (outcome.exit_code, outcome.stderr) == (0, "")
   outcome.stdout.lines().map(line => "{line}")
 }
 
 // The message of a run that has to be refused, with nothing listed.
-fn refusal(arguments: Str) -> Text {
+pub fn refusal(arguments: Str) -> Text {
   outcome = run_command(arguments)
   expect (outcome.exit_code, outcome.stdout) == (2, "")
   outcome.stderr
 }
 
-fn saved(path: Str) -> Text { read_file(path) else panic("{path} wasn't saved") }
+pub fn saved(path: Str) -> Text { read_file(path) else panic("{path} wasn't saved") }
 
-fn has_folder(path: Str) -> Bool { main_host().edit_disk(disk => disk.is_folder(path)) }
+pub fn has_folder(path: Str) -> Bool { main_host().edit_disk(disk => disk.is_folder(path)) }
 
 // The contents of each file in the folder, by its name.
-fn files_in(folder: Str) -> Map<Text, List<u8>> {
+pub fn files_in(folder: Str) -> Map<Text, List<u8>> {
   var found = Map<Text, List<u8>>()
   for path, contents in main_host().edit_disk(disk => disk.files) {
     if path.strip_prefix("{folder}/") is some(name) { found[name] = contents }
@@ -46,7 +46,7 @@ fn files_in(folder: Str) -> Map<Text, List<u8>> {
 fn names_on_shelf() -> List<Text> { saved("shelf.txt").lines().map(line => "{line.cut(':').0}") }
 
 // How a run lists the first cards of series 1.
-const series_one: List<Text> = [
+pub const series_one: List<Text> = [
   "card-1-001.svg  easy    exposed edges 12, corners  7",
   "card-1-002.svg  medium  exposed edges  9, corners  5",
   "card-1-003.svg  hard    exposed edges  9, corners  4",
@@ -62,12 +62,12 @@ const series_one: List<Text> = [
   "card-1-013.svg  easy    exposed edges 12, corners  7",
 ]
 
-fn listed(number: CardNumber) -> Text { series_one[number - 1] }
+pub fn listed(number: CardNumber) -> Text { series_one[number - 1] }
 
 // These are the figures of cards 1-007 and 1-004, as measured by ruler.
 const house_walk = "E 57, NW 12, N 20, NW 28, SW 28, S 20, SW 12"
 const factory_walk = "E 24, NE 17, E 10, NE 24, NW 48, SW 48, SE 24, SW 17"
-const old_house = "Old house: {house_walk}"
+pub const old_house = "Old house: {house_walk}"
 const factory = "Factory: {factory_walk}"
 
 // The walk that a run writes for card 1-007.
@@ -80,305 +80,21 @@ const misread_house = old_house.replace("SW 12", "SE 12")
 const small_square = "Box: N 8, E 8, S 8, W 8"
 
 // This series is quick to deal.
-const two_cards = "--series 2 -n 2"
+pub const two_cards = "--series 2 -n 2"
 
 // The order in which a run of those two cards saves its files.
-const saving_order: List<Text> = [
+pub const saving_order: List<Text> = [
   "set-80mm.svg", "key-2-001.svg", "card-2-001.svg", "key-2-002.svg", "card-2-002.svg",
 ]
 
-fn first_files(saves: Size, folder: Str) -> Map<Text, List<u8>> {
+pub fn first_files(saves: Size, folder: Str) -> Map<Text, List<u8>> {
   var files = files_in(folder)
   files.retain((name, _) => saving_order[..saves].has(name))
   files
 }
 
-fn warning(page: Str) -> Text {
+pub fn warning(page: Str) -> Text {
   "tangram: each page is {page} mm, too large for A4; print at actual size on larger paper\n"
-}
-
-test "it saves each card with its key, and a set, and lists the cards" with scenarios {
-  with_tool(() => {
-    stdout = "card-5-001-100mm.svg  easy    exposed edges 11, corners  5\n"
-      + "card-5-002-100mm.svg  medium  exposed edges  9, corners  6\n"
-    expect run_command("new/deck -n 2 --series 5 --size 100")
-      == CommandResult { stdout, stderr: warning("230 by 301") }
-
-    var deck = Series(5)
-    for name in ["5-001-100mm", "5-002-100mm"] {
-      card = deck.deal()
-      expect saved("new/deck/card-{name}.svg") == drawing.puzzle_side(card, 100)
-      expect saved("new/deck/key-{name}.svg") == drawing.key(card, 100)
-    }
-
-    expect saved("new/deck/set-100mm.svg") == drawing.set_to_cut_out(100)
-    expect read_file("new/deck/card-5-003-100mm.svg") is none
-  })
-}
-
-test "a card is the same however it's asked for" with scenarios {
-  with_tool(() => {
-    expect listing("all -n 3") == [listed(1), listed(2), listed(3)]
-    expect listing("later -n 1 --first 3") == [listed(3)]
-    expect listing("medium -n 2 --grade medium") == [listed(2), listed(6)]
-    expect saved("later/card-1-003.svg") == saved("all/card-1-003.svg")
-    expect saved("medium/card-1-002.svg") == saved("all/card-1-002.svg")
-  })
-}
-
-test "a silhouette that two series share gets one grade, and the same counts" with scenarios {
-  set_time_limit(120s)
-  with_tool(() => {
-    expect listing("deck --series 8 --first 3 -n 1")
-      == ["card-8-003.svg  expert  exposed edges  8, corners  3"]
-    expect listing("deck --series 18 --first 8 -n 1")
-      == ["card-18-008.svg  expert  exposed edges  8, corners  3"]
-  })
-}
-
-test "each card is listed with the counts of its most telling solution" with scenarios {
-  set_time_limit(120s)
-  with_tool(() => {
-    expect listing("deck") == series_one[..12]
-
-    expect listing("deck --series 2 --first 5 -n 1")
-      == ["card-2-005.svg  easy    exposed edges 11, corners  5"]
-    expect listing("deck --series 4 --first 56 -n 1")
-      == ["card-4-056.svg  expert  exposed edges  7, corners  3"]
-  })
-}
-
-test "--grade goes by the most telling solution, whatever the card's number" with scenarios {
-  set_time_limit(120s)
-  with_tool(() => {
-    expect listing("deck --grade expert --first 5 -n 4") == [
-      listed(8),
-      listed(12),
-      "card-1-015.svg  expert  exposed edges  8, corners  3",
-      "card-1-016.svg  expert  exposed edges  7, corners  3",
-    ]
-  })
-}
-
-test "a wrong command line is refused before anything is saved" with scenarios {
-  with_tool(() => {
-    for options in ["-n 0", "--first 0", "--size 0", "--series -1", "--grade tricky", "extra"] {
-      expect run_command("deck {options}").exit_code == 2
-    }
-
-    expect run_command("").exit_code == 2
-    expect read_file("deck/set-80mm.svg") is none
-  })
-}
-
-test "a second shelf doesn't replace the first" with scenarios {
-  with_tool(() => {
-    write_file("bought.txt", "{old_house}\n")
-    write_file("ours.txt", "")
-    expect refusal("deck --first 7 -n 1 --shelf bought.txt --shelf ours.txt")
-      .starts_with("tangram: --shelf was given twice")
-    expect files_in("deck").is_empty() and saved("ours.txt") == ""
-  })
-}
-
-test "any option that's given twice is refused by name, before anything is saved" with scenarios {
-  with_tool(() => {
-    write_file("shelf.txt", "")
-    for (options, name) in [
-      ("--grade easy -n 1 --grade=hard", "--grade"),
-      ("-n 1 -n 1", "--count"),
-      ("-n1 --count 1", "--count"),
-      ("--count=1 -n 2", "--count"),
-      ("--series 2 --series 2", "--series"),
-      ("--first 1 --first 1", "--first"),
-      ("--size 80 --size 60", "--size"),
-      ("--shelf shelf.txt --shelf=shelf.txt", "--shelf"),
-      ("--box Red --shelf shelf.txt --box Red", "--box"),
-    ] {
-      expect refusal("deck {options}").starts_with("tangram: {name} was given twice")
-    }
-
-    expect not has_folder("deck") and saved("shelf.txt") == ""
-  })
-}
-
-test "a folder that can't be made is reported" with scenarios {
-  with_tool(() => {
-    expect run_command("taken")
-      == CommandResult { exit_code: 1, stderr: "tangram: \"taken\": it isn't a folder\n" }
-    expect saved("taken") == "a file"
-  })
-}
-
-test "a page that's too large for A4 gets one warning, in whole millimeters" with scenarios {
-  with_tool(() => {
-    for (size, stderr) in [
-      (1, ""),
-      (82, ""),
-      (83, warning("191 by 250")),
-      (84, warning("194 by 253")),   // This is 193.04 by 252.44.
-      (104, warning("239 by 313")),  // The files say 239 by 312.54.
-    ] {
-      outcome = run_command("deck --series 2 -n 2 --size {size}")
-      expect (outcome.exit_code, outcome.stdout.lines().size, outcome.stderr) == (0, 2, stderr)
-    }
-  })
-}
-
-test "the warning comes before anything is saved" with scenarios {
-  with_tool(() => {
-    expect run_command("taken --size 100") == CommandResult {
-      exit_code: 1,
-      stderr: warning("230 by 301") + "tangram: \"taken\": it isn't a folder\n",
-    }
-  })
-}
-
-// What the run lists once this many of its files are saved.
-fn listing_after(saves: Size, whole: CommandResult) -> Text {
-  cards = saving_order[..saves].count(name => name.starts_with("card"))
-  whole.stdout.lines()[..cards].map(line => "{line}\n").join("")
-}
-
-test "a file that can't be saved ends the run, and a second run finishes it" with scenarios {
-  with_tool(() => {
-    whole = run_command("whole {two_cards}")
-    expect files_in("whole").keys().sorted() == saving_order.sorted()
-    for saves, name in saving_order {
-      folder = "deck{saves}"
-      _ = main_host().edit_disk(disk => disk.folders.put("{folder}/{name}", true))
-      expect run_command("{folder} {two_cards}") == CommandResult {
-        exit_code: 1,
-        stdout: listing_after(saves, whole),
-        stderr: "tangram: \"{folder}/{name}\": it's a folder\n",
-      }
-
-      expect files_in(folder) == first_files(saves, "whole")
-    }
-
-    _ = main_host().edit_disk(disk => disk.folders.swap_remove("deck4/card-2-002.svg"))
-    expect run_command("deck4 {two_cards}") == whole
-    expect files_in("deck4") == files_in("whole")
-  })
-}
-
-test "a disk that fills up leaves no part of a file, and no card without its key" with scenarios {
-  with_tool(() => {
-    whole = run_command("whole {two_cards}")
-    for saves, name in saving_order {
-      folder = "deck{saves}"
-      room = first_files(saves, "whole").values().sum(contents => contents.size) + 100
-      main_host().edit_disk(disk => disk.free_bytes = room)
-      expect run_command("{folder} {two_cards}") == CommandResult {
-        exit_code: 1,
-        stdout: listing_after(saves, whole),
-        stderr: "tangram: \"{folder}/{name}\": the disk is full\n",
-      }
-
-      expect files_in(folder) == first_files(saves, "whole")
-    }
-  })
-}
-
-test "a power cut at any step keeps whole files, in the order that they're saved" with scenarios {
-  set_time_limit(120s)
-  with_tool(() => {
-    whole = run_command("whole {two_cards}")
-    var kept_counts = Set<Int>()
-    for changes in 0..main_host().edit_disk(disk => disk.changes_tried) {
-      folder = "deck{changes}"
-      main_host().edit_disk(disk => disk.power_loss_after = changes)
-      cut = run_command("{folder} {two_cards}")
-      main_host().edit_disk(disk => disk.restart(changes))
-      expect cut.exit_code == 1
-
-      // A temporary file may be left, as after any power cut.
-      var kept = files_in(folder)
-      kept.retain((name, _) => saving_order.has(name))
-      expect kept == first_files(kept.size, "whole")
-      expect listing_after(kept.size, whole).starts_with(cut.stdout)
-      kept_counts.add(kept.size)
-    }
-
-    expect kept_counts.has_all(Set.of([0, 1, 2, 3, 4]))
-  })
-}
-
-test "saving replaces files of the same name, and leaves the rest alone" with scenarios {
-  with_tool(() => {
-    whole = run_command("whole {two_cards}")
-    others = ["notes.txt", "card-2-003.svg", "key-1-001.svg", "set-60mm.svg"]
-    for name in saving_order { write_file("deck/{name}", "old") }
-    var expected = files_in("whole")
-    for name in others {
-      write_file("deck/{name}", "old")
-      expected[name] = "old".bytes
-    }
-
-    expect run_command("deck {two_cards}") == whole
-    expect files_in("deck") == expected
-  })
-}
-
-// Then no run can spoil an earlier one's deck, wherever it stops.
-test "two runs never save different pages under one name" with scenarios {
-  set_time_limit(120s)
-  with_tool(() => {
-    var pages = Map<Text, List<u8>>(), runs = 0
-    for series_number in [2, 5] {
-      for size in ["", "--size 8", "--size 60", "--size 80"] {
-        for choice in ["-n 2", "-n 1 --first 2", "-n 1 --grade medium"] {
-          runs += 1
-          expect run_command("deck{runs} --series {series_number} {size} {choice}").exit_code == 0
-          for name, page in files_in("deck{runs}") {
-            expect (name, pages.get_or_insert(name, page) == page) == (name, true)
-          }
-        }
-      }
-    }
-  })
-}
-
-fn stated_size(path: Str) -> Text {
-  (saved(path).cut_text("a square of ").1 else panic("{path} states no size")).cut('.').0
-}
-
-test "a power cut in a run at another size leaves each card with its key" with scenarios {
-  set_time_limit(120s)
-  with_tool(() => {
-    _ = run_command("whole --series 2 -n 1")
-    for changes in 0..main_host().edit_disk(disk => disk.changes_tried) {
-      folder = "deck{changes}"
-      expect run_command("{folder} --series 2 -n 1").exit_code == 0
-      main_host().edit_disk(disk => disk.power_loss_after = changes)
-      _ = run_command("{folder} --series 2 -n 1 --size 60")
-      main_host().edit_disk(disk => disk.restart(changes))
-      for name in files_in(folder).keys() {
-        number = name.strip_prefix("card") else continue
-        expect stated_size("{folder}/key{number}") == stated_size("{folder}/{name}")
-      }
-    }
-  })
-}
-
-test "a series that runs out says where, and keeps the cards before that" with scenarios {
-  with_short_series(() => {
-    ended = "tangram: found no new figure for card 4, so this series ends there\n"
-    whole = run_command("whole --series 2 -n 3")
-    expect whole.exit_code == 0 and whole.stdout.lines().size == 3
-    expect run_command("short --series 2 -n 5")
-      == CommandResult { exit_code: 1, stdout: whole.stdout, stderr: ended }
-    expect files_in("short") == files_in("whole")
-
-    // It's the same when the card that can't be made comes before those that were asked for.
-    expect run_command("none --series 2 --first 9") == CommandResult { exit_code: 1, stderr: ended }
-    expect files_in("none").keys() == ["set-80mm.svg"]
-  })
-}
-
-test "two runs can fill one folder at once" with scenarios {
-  set_time_limit(120s)
-  with_tool(() => check_concurrent("deck -n 1", "deck -n 1 --series 2"))
 }
 
 const bought_cards = "# Bought cards\r\n\r\n"
