@@ -43,7 +43,9 @@ pub fn files_in(folder: Str) -> Map<Text, List<u8>> {
   found
 }
 
-fn names_on_shelf() -> List<Text> { saved("shelf.txt").lines().map(line => "{line.cut(':').0}") }
+pub fn names_on_shelf() -> List<Text> {
+  saved("shelf.txt").lines().map(line => "{line.cut(':').0}")
+}
 
 // How a run lists the first cards of series 1.
 pub const series_one: List<Text> = [
@@ -65,16 +67,16 @@ pub const series_one: List<Text> = [
 pub fn listed(number: CardNumber) -> Text { series_one[number - 1] }
 
 // These are the figures of cards 1-007 and 1-004, as measured by ruler.
-const house_walk = "E 57, NW 12, N 20, NW 28, SW 28, S 20, SW 12"
-const factory_walk = "E 24, NE 17, E 10, NE 24, NW 48, SW 48, SE 24, SW 17"
+pub const house_walk = "E 57, NW 12, N 20, NW 28, SW 28, S 20, SW 12"
+pub const factory_walk = "E 24, NE 17, E 10, NE 24, NW 48, SW 48, SE 24, SW 17"
 pub const old_house = "Old house: {house_walk}"
-const factory = "Factory: {factory_walk}"
+pub const factory = "Factory: {factory_walk}"
 
 // The walk that a run writes for card 1-007.
-const house_as_shelved = "NW 23.4, N 40.0, NW 56.6, SW 56.6, S 40.0, SW 23.4, E 113.1"
+pub const house_as_shelved = "NW 23.4, N 40.0, NW 56.6, SW 56.6, S 40.0, SW 23.4, E 113.1"
 
 // Its last step goes the wrong way, so it doesn't close.
-const misread_house = old_house.replace("SW 12", "SE 12")
+pub const misread_house = old_house.replace("SW 12", "SE 12")
 
 // No card has this figure.
 const small_square = "Box: N 8, E 8, S 8, W 8"
@@ -97,103 +99,6 @@ pub fn warning(page: Str) -> Text {
   "tangram: each page is {page} mm, too large for A4; print at actual size on larger paper\n"
 }
 
-const bought_cards = "# Bought cards\r\n\r\n"
-  + "Old house: e 30, nw 12, n 20, nw 28, sw 28, s 20, sw 12, e 27\r\n"
-  + "Factory :   {factory_walk}\r\n"
-  + "Barn: E 28, NE 40, SE 80, W 57, S 28, W 85, N 28, NE 40\r\n"
-  + "1-005: N 80, E 80, S 80, W 80\r\n"
-  + "Chapel: N 4.5, SW 0.9, W 1.6, SW 2.2, SE 2.2, E 1.6, SE 0.9"
-
-test "a figure on the shelf is skipped, and the other cards keep their numbers" with scenarios {
-  set_time_limit(120s)
-  with_tool(() => {
-    write_file("shelf.txt", bought_cards)
-    expect listing("deck --shelf shelf.txt -n 10") == [
-      listed(1),
-      listed(2),
-      listed(3),
-      "skipped 1-004: on the shelf as Factory",
-      listed(5),
-      listed(6),
-      "skipped 1-007: on the shelf as Old house",
-      listed(8),
-      listed(9),
-      listed(10),
-      listed(11),
-      listed(12),
-    ]
-
-    with_shelf = files_in("deck")
-    _ = run_command("plain")
-    var expected = files_in("plain")
-    expected.retain((name, _) => not name.contains("1-004") and not name.contains("1-007"))
-    expect with_shelf == expected
-  })
-}
-
-test "a card that the run wouldn't have saved isn't listed as skipped" with scenarios {
-  set_time_limit(120s)
-  with_tool(() => {
-    write_file("shelf.txt", bought_cards)
-    expect listing("deck --shelf shelf.txt --first 5 -n 1") == [listed(5)]
-    expect listing("deck --shelf shelf.txt --grade medium -n 2") == [listed(2), listed(6)]
-  })
-}
-
-test "a shelf that's missing, unreadable or bad is refused before any saving" with scenarios {
-  with_tool(() => {
-    bad = "# Bought cards\nSquare: N 80, E 80, S 80, W 80\n{misread_house}\n"
-    write_file("shelf.txt", bad)
-    write_file("folder/locked.txt", "")
-    main_host().edit_disk(disk => disk.denied = ["folder/locked.txt"])
-    expect run_command("deck --size 100 --shelf shelf.txt") == CommandResult {
-      exit_code: 2,
-      stderr: "tangram: shelf.txt: line 3: "
-        + "the walk doesn't end within 2% of its whole length from its start\n",
-    }
-
-    for (file, problem) in [
-      ("shelves.txt", "no such file or folder"),
-      ("folder", "it's a folder"),
-      ("folder/locked.txt", "access is denied"),
-    ] {
-      expect run_command("deck --shelf {file}")
-        == CommandResult { exit_code: 2, stderr: "tangram: \"{file}\": {problem}\n" }
-    }
-
-    expect not has_folder("deck")
-    expect saved("shelf.txt") == bad and read_file("shelves.txt") is none
-  })
-}
-
-test "each run with a shelf gives the next new cards" with scenarios {
-  set_time_limit(240s)
-  with_tool(() => {
-    write_file("shelf.txt", "")
-    expect listing("deck --shelf shelf.txt -n 3") == [listed(1), listed(2), listed(3)]
-
-    expect listing("deck --shelf shelf.txt -n 3") == [listed(4), listed(5), listed(6)]
-
-    expect listing("deck --shelf shelf.txt --grade expert --size 60 -n 2") == [
-      "card-1-008-60mm.svg  expert  exposed edges  8, corners  3",
-      "card-1-012-60mm.svg  expert  exposed edges  8, corners  2",
-    ]
-
-    expect listing("deck --shelf shelf.txt -n 5")
-      == [listed(7), listed(9), listed(10), listed(11), listed(13)]
-
-    expect listing("deck --shelf shelf.txt --series 2 --first 18 -n 2") == [
-      "card-2-018.svg  easy    exposed edges 11, corners  5",
-      "skipped 2-019: on the shelf as 1-007",
-      "card-2-020.svg  expert  exposed edges  8, corners  3",
-    ]
-
-    expect names_on_shelf().join(" ")
-      == "1-001 1-002 1-003 1-004 1-005 1-006 1-008 1-012 "
-        + "1-007 1-009 1-010 1-011 1-013 2-018 2-020"
-  })
-}
-
 test "a card's line is in millimeters on an 80 mm card, after what was there" with scenarios {
   set_time_limit(120s)
   with_tool(() => {
@@ -201,157 +106,6 @@ test "a card's line is in millimeters on an 80 mm card, after what was there" wi
     write_file("shelf.txt", before)
     _ = listing("deck --shelf shelf.txt --first 7 -n 1 --size {each(80, 33)}")
     expect read_file_bytes("shelf.txt") == concat([before, "\n1-007: {house_as_shelved}\n"])
-  })
-}
-
-test "a skipped card is listed with the box that its figure went in" with scenarios {
-  set_time_limit(240s)
-  with_tool(() => {
-    write_file("shelf.txt", "")
-    expect listing(`deck --shelf shelf.txt --box "Blue box" --first 7 -n 1`) == [listed(7)]
-    expect saved("shelf.txt") == "Blue box 1-007: {house_as_shelved}\n"
-    expect listing(`deck --shelf shelf.txt --box "  Zoë's   tin (spring, 2027) " --first 7 -n 1`)
-      == [listed(8)]
-    expect listing("deck --shelf shelf.txt --series 2 --first 18 -n 2") == [
-      "card-2-018.svg  easy    exposed edges 11, corners  5",
-      "skipped 2-019: on the shelf as Blue box 1-007",
-      "card-2-020.svg  expert  exposed edges  8, corners  3",
-    ]
-
-    expect listing(`deck --shelf shelf.txt --box "Red box" --series 3 --first 27 -n 2`) == [
-      "card-3-027.svg  hard    exposed edges  9, corners  4",
-      "skipped 3-028: on the shelf as Zoë's tin (spring, 2027) 1-008",
-      "card-3-029.svg  easy    exposed edges 11, corners  6",
-    ]
-
-    expect listing("deck --shelf shelf.txt --first 6 -n 2") == [listed(6), listed(9)]
-
-    expect names_on_shelf().join("; ")
-      == "Blue box 1-007; Zoë's tin (spring, 2027) 1-008; 2-018; 2-020; "
-        + "Red box 3-027; Red box 3-029; 1-006; 1-009"
-  })
-}
-
-test "a card is skipped silently only if a matching name ends in its own" with scenarios {
-  set_time_limit(120s)
-  with_tool(() => {
-    barn = "NE 28, N 40, NW 57, SW 57, S 40, SW 28, E 80"
-    write_file(
-      "shelf.txt",
-      "Blue box 11-007: {house_walk}\n1-007 copy: {house_walk}\n"
-        + "Old barn: {barn}\nTop drawer 1-008: {barn}\n",
-    )
-
-    expect listing("deck --shelf shelf.txt --box Attic --first 7 -n 1")
-      == ["skipped 1-007: on the shelf as Blue box 11-007", listed(9)]
-  })
-}
-
-test "no box changes a card, a key or a file's name, or hides a card's line" with scenarios {
-  set_time_limit(120s)
-  with_tool(() => {
-    plain = run_command("plain {two_cards}")
-    for at, box in ["Blue box", "#3", "Box 2: birds", "-- spare --", "../up", "2-002", "A\n#B"] {
-      write_file("shelf.txt", "")
-      expect run_command("deck{at} --series 2 -n 1 --shelf shelf.txt --box '{box}'").stdout
-          + run_command("deck{at} --series 2 -n 1 --shelf shelf.txt").stdout
-        == plain.stdout
-      expect files_in("deck{at}") == files_in("plain")
-    }
-  })
-}
-
-test "a bad box, or one without a shelf, is refused before anything is saved" with scenarios {
-  with_tool(() => {
-    write_file("shelf.txt", "")
-    for (options, problem) in [
-      ("--shelf shelf.txt --box ''", "can't be empty or all spaces"),
-      ("--shelf shelf.txt --box '   '", "can't be empty or all spaces"),
-      (
-        "--shelf shelf.txt --box 'A: E 10, N 10, SW 14'",
-        "can't have a colon and then the steps of a walk, as a line of the shelf does",
-      ),
-      ("--box 'Blue box'", "needs --shelf"),
-    ] {
-      expect refusal("deck {options}").starts_with("tangram: --box {problem}")
-    }
-
-    expect not has_folder("deck") and saved("shelf.txt") == ""
-  })
-}
-
-test "a shelf with old Mac line ends is read, and added to with line feeds" with scenarios {
-  set_time_limit(120s)
-  with_tool(() => {
-    before = "# Bought cards\r{old_house}\r{factory}\r"
-    write_file("shelf.txt", before)
-    expect listing("deck --shelf shelf.txt --first 4 -n 2")
-      == ["skipped 1-004: on the shelf as Factory", listed(5), listed(6)]
-
-    expect listing("deck --shelf shelf.txt --first 4 -n 2") == [
-      "skipped 1-004: on the shelf as Factory",
-      "skipped 1-007: on the shelf as Old house",
-      listed(8),
-      listed(9),
-    ]
-
-    added = saved("shelf.txt").strip_prefix(before) else panic("the old lines have changed")
-    expect added.split('\n').map(line => "{line.cut(':').0}")
-      == ["1-005", "1-006", "1-008", "1-009", ""]
-  })
-}
-
-test "a bad line's number counts every kind of line end" with scenarios {
-  with_tool(() => {
-    write_file(
-      "shelf.txt",
-      "# Bought cards\r\n\rSquare: N 80, E 80, S 80, W 80\n# From the sale\u{2028}"
-        + "{misread_house}\r",
-    )
-
-    expect run_command("deck --shelf shelf.txt") == CommandResult {
-      exit_code: 2,
-      stderr: "tangram: shelf.txt: line 5: "
-        + "the walk doesn't end within 2% of its whole length from its start\n",
-    }
-  })
-}
-
-test "a name that begins with # is a comment, unless it has a backslash" with scenarios {
-  set_time_limit(120s)
-  with_tool(() => {
-    write_file("shelf.txt", "#12 {old_house}\r\\#4 {factory}\r")
-    expect listing("deck --shelf shelf.txt --first 4 -n 3")
-      == ["skipped 1-004: on the shelf as #4 Factory", listed(5), listed(6), listed(7)]
-  })
-}
-
-test "a pasted line's no-break spaces are read as spaces" with scenarios {
-  set_time_limit(120s)
-  with_tool(() => {
-    write_file(
-      "shelf.txt",
-      "\u{a0}\n\u{a0}# Bought cards\n"
-        + "Old\u{a0}house:\u{a0}E 57, NW\u{202f}12, N 20,\u{2003}NW 28, SW 28, S 20, SW 12\u{a0}\n",
-    )
-
-    expect listing("deck --shelf shelf.txt --first 7 -n 1")
-      == ["skipped 1-007: on the shelf as Old house", listed(8)]
-  })
-}
-
-test "shelves that begin with byte order marks can be joined end to end" with scenarios {
-  set_time_limit(120s)
-  with_tool(() => {
-    write_file(
-      "shelf.txt",
-      "\u{feff}Square: N 80, E 80, S 80, W 80\r\n"
-        + "\u{feff}# Bought cards\r\n{factory}\r\n"
-        + "\u{feff}1-007: {house_walk}\r\n",
-    )
-
-    expect listing("deck --shelf shelf.txt --first 4 -n 3")
-      == ["skipped 1-004: on the shelf as Factory", listed(5), listed(6), listed(8)]
   })
 }
 
