@@ -33,6 +33,19 @@ test "a skipped card is listed with the box that its figure went in" with scenar
   })
 }
 
+test "a box that begins with # is read back, even after an unfinished comment" with scenarios {
+  set_time_limit(120s)
+  with_tool(() => {
+    write_file("shelf.txt", "# Ours")
+    expect listing("deck --shelf shelf.txt --box '#3: birds' --first 7 -n 1") == [listed(7)]
+    expect saved("shelf.txt") == "# Ours\n\\#3: birds 1-007: {house_as_shelved}\n"
+    expect listing("deck --shelf shelf.txt --series 4 --first 7 -n 1") == [
+      "skipped 4-007: on the shelf as #3: birds 1-007",
+      "card-4-008.svg  expert  exposed edges  8, corners  3",
+    ]
+  })
+}
+
 test "no box changes a card, a key or a file's name, or hides a card's line" with scenarios {
   set_time_limit(120s)
   with_tool(() => {
@@ -57,6 +70,8 @@ test "a bad box, or one without a shelf, is refused before anything is saved" wi
         "--shelf shelf.txt --box 'A: E 10, N 10, SW 14'",
         "can't have a colon and then the steps of a walk, as a line of the shelf does",
       ),
+      ("--shelf shelf.txt --box 'Stacks: N 12, W 3, spare'", "can't have a colon"),
+      ("--shelf missing.txt --box ''", "can't be empty or all spaces"),
       ("--box 'Blue box'", "needs --shelf"),
     ] {
       expect refusal("deck {options}").starts_with("tangram: --box {problem}")

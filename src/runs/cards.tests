@@ -57,6 +57,15 @@ test "each card is listed with the counts of its most telling solution" with sce
   })
 }
 
+test "series 0 is a series too, and any size but 80 goes in a card's name" with scenarios {
+  with_tool(() => {
+    expect listing("deck --series 0 --size 82 -n 2") == [
+      "card-0-001-82mm.svg  easy    exposed edges 11, corners  7",
+      "card-0-002-82mm.svg  hard    exposed edges  8, corners  5",
+    ]
+  })
+}
+
 test "--grade goes by the most telling solution, whatever the card's number" with scenarios {
   set_time_limit(120s)
   with_tool(() => {

@@ -1,7 +1,8 @@
 // Shelves as people type, paste and join them, and those that are refused.
 import server/scenarios { CommandResult, main_host, read_file, run_command, write_file }
 import ../main {
-  factory, has_folder, house_walk, listed, listing, misread_house, old_house, saved, with_tool,
+  factory, has_folder, house_walk, listed, listing, misread_house, old_house, refusal, saved,
+  with_tool,
 }
 
 test "a shelf with old Mac line ends is read, and added to with line feeds" with scenarios {
@@ -60,6 +61,26 @@ test "shelves that begin with byte order marks can be joined end to end" with sc
 
     expect listing("deck --shelf shelf.txt --first 4 -n 3")
       == ["skipped 1-004: on the shelf as Factory", listed(5), listed(6), listed(8)]
+  })
+}
+
+test "a byte order mark doesn't end a comment" with scenarios {
+  set_time_limit(120s)
+  with_tool(() => {
+    write_file("shelf.txt", "# Ours\u{feff}{old_house}\n")
+    expect listing("deck --shelf shelf.txt --first 7 -n 1") == [listed(7)]
+  })
+}
+
+test "two lines that have run together are refused by their number" with scenarios {
+  with_tool(() => {
+    write_file(
+      "shelf.txt",
+      "# Bought cards\nSquare: N 80, E 80, S 80, W 80 Blue box 1-007: {house_walk}\n",
+    )
+
+    expect refusal("deck --shelf shelf.txt")
+      == "tangram: shelf.txt: line 2: step 4 isn't a compass point, a space and a length\n"
   })
 }
 

@@ -14,9 +14,7 @@ test "each run with a shelf gives the next new cards" with scenarios {
   with_tool(() => {
     write_file("shelf.txt", "")
     expect listing("deck --shelf shelf.txt -n 3") == [listed(1), listed(2), listed(3)]
-
     expect listing("deck --shelf shelf.txt -n 3") == [listed(4), listed(5), listed(6)]
-
     expect listing("deck --shelf shelf.txt --grade expert --size 60 -n 2") == [
       "card-1-008-60mm.svg  expert  exposed edges  8, corners  3",
       "card-1-012-60mm.svg  expert  exposed edges  8, corners  2",
@@ -61,6 +59,21 @@ test "a figure on the shelf is skipped, and the other cards keep their numbers" 
     var expected = files_in("plain")
     expected.retain((name, _) => not name.contains("1-004") and not name.contains("1-007"))
     expect with_shelf == expected
+  })
+}
+
+test "a figure is skipped if its proportions are close to a line's, and not if they're far"
+    with scenarios {
+  set_time_limit(120s)
+  with_tool(() => {
+    write_file(
+      "shelf.txt",
+      "Long factory: E 24, NE 17, E 10, NE 30, NW 48, SW 54, SE 24, SW 17\n"
+        + "Tall house: E 57, NW 12, N 24, NW 28, SW 28, S 24, SW 12\n",
+    )
+
+    expect listing("deck --shelf shelf.txt --first 4 -n 4")
+      == [listed(4), listed(5), listed(6), "skipped 1-007: on the shelf as Tall house", listed(8)]
   })
 }
 
