@@ -2,7 +2,6 @@
 import file_changes { Snapshot }
 import io
 import unicode
-import ./pieces
 import ./series { Card }
 import ./walk { BadWalk, Walk }
 
@@ -57,13 +56,20 @@ fn unescaped(name: Str) -> Str {
   if needs_backslash(name) { name.trim_prefix("\\") } else { name }
 }
 
+type BadEntry = no_colon | no_name | bad_walk(BadWalk)
+
+table BadEntry.message(self) -> Text {
+  :no_colon      => "there's no colon after a name"
+  :no_name       => "the name is empty"
+  :bad_walk(bad) => bad.message()
+}
+
 // The line has to be tidy.
-fn Entry.parse(line: Str, number: Int) -> Entry {
-  (written_name, some(steps)) = cut_after_name(line)
-    else fail BadLine { number, problem: "there's no colon after a name" }
+fn Entry.parse(line: Str) -> Entry {
+  (written_name, some(steps)) = cut_after_name(line) else fail BadEntry.no_colon
   name = unescaped(written_name.trim())
-  if name.is_empty() { fail BadLine { number, problem: "the name is empty" } }
-  walk = Walk.parse(steps) catch BadWalk(e) { fail BadLine { number, problem: e.message() } }
+  if name.is_empty() { fail BadEntry.no_name }
+  walk = Walk.parse(steps) catch bad { fail BadEntry.bad_walk(bad) }
   Entry { name, walk }
 }
 
@@ -79,7 +85,8 @@ pub fn Shelf.parse(contents: [u8]) -> Shelf {
   for at, written in unicode.split_where(text, char => line_ends.has(char)) {
     line = tidy(written)
     if line.is_blank() or line.starts_with("#") { continue }
-    entries.push(Entry.parse(line, at + 1))
+    entry = Entry.parse(line) catch bad { fail BadLine { number: at + 1, problem: bad.message() } }
+    entries.push(entry)
   }
 
   Shelf { entries, contents }
@@ -120,19 +127,9 @@ pub fn Label.parse(text: Str) -> Label {
   Label { text: tidied }
 }
 
-// Lines are measured on a card of this size, in millimeters, whatever size was printed.
-const measured_size = 80.0
-
-// Walks the silhouette as the card shows it, with N at the top.
 fn line_for(card: Card, box: Label? = none) -> Text {
-  upright = card.puzzle.pose.down.turn_to(:south)
-  steps = card.puzzle.silhouette.sides.map(side => {
-    length = side.length().to_float() * measured_size / pieces.square_side.to_float()
-    "{walk.compass_point(side.direction.turned(upright))} {length.to_fixed(1)}"
-  })
-
   name = if box is some(label) { "{label.text} {card.name()}" } else { card.name() }
-  "{escaped(name)}: {steps.join(", ")}"
+  "{escaped(name)}: {walk.text_for(card.puzzle.silhouette, card.puzzle.pose)}"
 }
 
 fn with_line(contents: [u8], line: Str) -> List<u8> {
@@ -184,7 +181,7 @@ pub fn Shelf.add(edit self, card: Card, path: Path, box: Label? = none) {
 
   // The line is read back with its rounding, so that it counts just as it will in a later run.
   line = line_for(card, box)
-  entry = Entry.parse(line, 1) catch _ { panic("a card's own line can be read") }
+  entry = Entry.parse(line) catch _ { panic("a card's own line can be read") }
 
   // The file is replaced whole, since an append that's cut short would leave half a line.
   extended = with_line(@contents, line)

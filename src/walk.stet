@@ -5,10 +5,12 @@ part proofs/walk
 import big { Integer }
 import ./motion { WideSurd }
 import ./outline { Outline }
+import ./pieces
 import ./plane { Direction, Edge, Turn }
+import ./pose { Pose }
 import ./surd { Surd }
 
-pub table compass_point(direction: Direction) -> Str {
+table compass_point(direction: Direction) -> Str {
   :east       => "E"
   :north_east => "NE"
   :north      => "N"
@@ -27,26 +29,30 @@ data Side { direction: Direction, length: Integer }
 
 pub type Walk { sides: List<Side> }
 
-// Steps are counted from 1.
-pub type BadWalk = no_steps | bad_step(Int) | bad_point(Int) | bad_length(Int) | left_open
-
-pub table BadWalk.message(self) -> Text {
-  :no_steps         => "the walk has no steps"
-  :bad_step(step)   => "step {step} isn't a compass point, a space and a length"
-  :bad_point(step)  => "step {step} doesn't begin with N, NE, E, SE, S, SW, W or NW"
-  :bad_length(step) => "step {step} doesn't have a length above zero, such as 12 or 28.3"
-  :left_open        => "the walk doesn't end within 2% of its whole length from its start"
+pub table BadStep | problem: Str {
+  bad_form        | "isn't a compass point, a space and a length"
+  bad_point       | "doesn't begin with N, NE, E, SE, S, SW, W or NW"
+  bad_length      | "doesn't have a length above zero, such as 12 or 28.3"
 }
 
-fn Step.parse(text: Str, number: Int) -> Step {
-  [point, length] = text.words().list() else fail BadWalk.bad_step(number)
+// Steps are counted from 1.
+pub type BadWalk = no_steps | bad_step(Int, BadStep) | left_open
+
+pub table BadWalk.message(self) -> Text {
+  :no_steps              => "the walk has no steps"
+  :bad_step(number, bad) => "step {number} {bad.problem}"
+  :left_open             => "the walk doesn't end within 2% of its whole length from its start"
+}
+
+fn Step.parse(text: Str) -> Step {
+  [point, length] = text.words().list() else fail BadStep.bad_form
   direction = Direction.all.first_where(way => point.equals_no_case_ascii(compass_point(way)))
-    else fail BadWalk.bad_point(number)
+    else fail BadStep.bad_point
   (units, after_point) = length.cut('.')
   fraction = after_point else ""
-  digits = big.Nat.parse_decimal("{units}{fraction}", max_digits: length.size)
-    else fail BadWalk.bad_length(number)
-  if digits.is_zero() { fail BadWalk.bad_length(number) }
+  digits =
+    big.Nat.parse_decimal("{units}{fraction}", max_digits: length.size) else fail BadStep.bad_length
+  if digits.is_zero() { fail BadStep.bad_length }
   Step { direction, digits: digits.to_integer(), places: fraction.size }
 }
 
@@ -110,10 +116,28 @@ fn Walk.closes(self) -> Bool {
 pub fn Walk.parse(text: Str) -> Walk {
   if text.is_blank() { fail BadWalk.no_steps }
   var steps = List<Step>()
-  for step in text.split(',') { steps.push(Step.parse(step, steps.size + 1)) }
+  for piece in text.split(',') {
+    step = Step.parse(piece) catch bad { fail BadWalk.bad_step(steps.size + 1, bad) }
+    steps.push(step)
+  }
+
   walk = Walk { sides: sides_of(steps) }
   if not walk.closes() { fail BadWalk.left_open }
   walk
+}
+
+// A written walk is measured on a card of this size, in millimeters, whatever size was printed.
+const measured_size = 80.0
+
+// Writes the steps round a silhouette as its card shows it, with N at the top.
+pub fn text_for(silhouette: Outline, pose: Pose) -> Text {
+  upright = pose.down.turn_to(:south)
+  steps = silhouette.sides.map(side => {
+    length = side.length().to_float() * measured_size / pieces.square_side.to_float()
+    "{compass_point(side.direction.turned(upright))} {length.to_fixed(1)}"
+  })
+
+  steps.join(", ")
 }
 
 // Whether the text has steps in two directions, each followed by a comma. A walk round any figure
@@ -122,7 +146,7 @@ pub fn appears_in(text: Str) -> Bool {
   (some_steps, some(_)) = text.cut_last(',') else return false
   var directions = Set<Direction>()
   for piece in some_steps.split(',') {
-    step = Step.parse(piece, 1) catch _ { continue }
+    step = Step.parse(piece) catch _ { continue }
     directions.add(step.direction)
   }
 

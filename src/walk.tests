@@ -17,11 +17,14 @@ test "neighboring steps in one direction are one side, and so are the last and t
 
 test "a bad step is refused by its number" {
   expect Walk.parse(each("", "  ")) fails :no_steps
-  expect Walk.parse("N 5, {each("", "S", "5", "S5", "S 5 mm", "S 5 N 5")}, S 5") fails :bad_step(2)
-  expect Walk.parse("N 5, S 5,") fails :bad_step(3)
-  expect Walk.parse("{each("NNE", "EN", "north", "5", "Ñ")} 5, S 5") fails :bad_point(1)
+  expect Walk.parse("N 5, {each("", "S", "5", "S5", "S 5 mm", "S 5 N 5")}, S 5") fails :bad_step(
+    2,
+    :bad_form,
+  )
+  expect Walk.parse("N 5, S 5,") fails :bad_step(3, :bad_form)
+  expect Walk.parse("{each("NNE", "EN", "north", "5", "Ñ")} 5, S 5") fails :bad_step(1, :bad_point)
   length = each("0", "0.00", "-5", "+5", ".", "5.0.0", "5.-0", "5e0", "inf", "NaN", "5mm", "1_0")
-  expect Walk.parse("N 5, S {length}") fails :bad_length(2)
+  expect Walk.parse("N 5, S {length}") fails :bad_step(2, :bad_length)
 }
 
 test "a walk may end just 2% of its length from its start, and no farther" {
