@@ -5,7 +5,8 @@ import system
 import ./drawing { Millimeters }
 import ./rating { Grade }
 import ./series { Card, CardNumber, RanOut, Series }
-import ./shelf { BadLine, Label, Shelf }
+import ./shelf { Shelf }
+import ./shelf_text { BadLine, Label }
 
 // Nothing is removed or renamed, and each file is saved whole.
 claim never uses files except [
