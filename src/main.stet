@@ -2,6 +2,7 @@ import cli
 import file_changes { Snapshot }
 import io
 import system
+import ./catalog { Catalog }
 import ./drawing { Millimeters }
 import ./rating { Grade }
 import ./series { Card, CardNumber, RanOut, Series }
@@ -101,7 +102,7 @@ fn make_cards(options: Options, take owned: Shelf, box: Label?, attempts: Size) 
         and line == summary(card, size)
         and (options.shelf is none
           or (last Shelf.add(_, shelved, _, _) returned _ and identical(shelved, card))))
-      or (last Shelf.find(_, skipped) returned :as_another(name)
+      or (last Catalog.find(_, skipped) returned :as_another(name)
         and line == skip_notice(skipped, name))
   }
 
@@ -118,18 +119,20 @@ fn make_cards(options: Options, take owned: Shelf, box: Label?, attempts: Size) 
   }
 
   // No card is saved if its figure was on the shelf, and none is shelved until it's saved.
-  claim before save_card(_, card, _) { not owned.holds(card) }
+  claim before save_card(_, card, _) { not owned.catalog.holds(card) }
   claim before Shelf.add(_, card, _, _) {
     last save_card(_, saved_card, _) returned _ and identical(saved_card, card)
   }
 
   // Once a card has been looked up, the shelf is checked before that card is saved or listed.
   claim before save_card(_, _, _) {
-    options.shelf is none or after Shelf.find(_, _) returned _ { Shelf.check_unchanged returned _ }
+    options.shelf is none
+      or after Catalog.find(_, _) returned _ { Shelf.check_unchanged returned _ }
   }
 
   claim before Console.print(_) {
-    options.shelf is none or after Shelf.find(_, _) returned _ { Shelf.check_unchanged returned _ }
+    options.shelf is none
+      or after Catalog.find(_, _) returned _ { Shelf.check_unchanged returned _ }
   }
 
   claim if succeeds {
@@ -147,7 +150,7 @@ fn make_cards(options: Options, take owned: Shelf, box: Label?, attempts: Size) 
 
     card = deck.deal(attempts)
     if not options.wants(card) { continue }
-    finding = owned.find(card)
+    finding = owned.catalog.find(card)
     if options.shelf is some(file) { owned.check_unchanged(file.path()) }
     match finding {
       :as_itself => {}

@@ -1,38 +1,19 @@
-// The library's cards, as a text file with a name and a walk on each line.
+// The file that lists the library's cards. A run adds to it only while nobody else has changed it.
 import file_changes { Snapshot }
 import io
+import ./catalog { Catalog }
 import ./series { Card }
-import ./shelf_text { Entry, Label, last_word }
+import ./shelf_text { Entry, Label }
 
 // `contents` is the bytes that this run has read from the file, and has added to it.
-pub type Shelf { entries: List<Entry>, contents: List<u8> }
+pub type Shelf { pub readonly catalog: Catalog, contents: List<u8> }
 
-pub fn Shelf.new() -> Shelf { Shelf { entries: [], contents: [] } }
+pub fn Shelf.new() -> Shelf { Shelf { catalog: Catalog(), contents: [] } }
 
 pub fn Shelf.parse(contents: [u8]) -> Shelf {
   claim if succeeds { result.contents == contents }
 
-  Shelf { entries: shelf_text.entries_in(contents), contents }
-}
-
-// Whether a card's figure is on the shelf, and under which name.
-pub type Finding = absent | as_itself | as_another(Text)
-
-// Whether some line's walk goes round the card's figure.
-pub spec fn Shelf.holds(self, card: Card) -> Bool {
-  any entry in @entries { entry.walk.goes_round(card.puzzle.silhouette) }
-}
-
-pub fn Shelf.find(self, card: Card) -> Finding {
-  claim (result is :absent) == not @holds(card)
-  claim (result is :as_itself) == any entry in @entries {
-    entry.walk.goes_round(card.puzzle.silhouette) and last_word(entry.name) == card.name()
-  }
-
-  names =
-    @entries.filter(entry => entry.walk.pairs_with(card.puzzle.silhouette)).map(entry => entry.name)
-  first = names.first() else return :absent
-  if names.any(name => last_word(name) == card.name()) { :as_itself } else { :as_another(first) }
+  Shelf { catalog: Catalog.parse(contents), contents }
 }
 
 // A shelf that was read earlier, and is no longer there, has changed.
@@ -59,7 +40,7 @@ pub fn Shelf.check_unchanged(self, path: Path) {
 // Fails with `changed`, and leaves the file alone, just as `check_unchanged` does.
 pub fn Shelf.add(edit self, card: Card, path: Path, box: Label? = none) {
   claim every other: Card {
-    if (old self).holds(other) { @holds(other) }
+    if (old self).catalog.holds(other) { @catalog.holds(other) }
   }
 
   claim Snapshot.replace_if_unchanged.calls.size <= 1
@@ -84,5 +65,5 @@ pub fn Shelf.add(edit self, card: Card, path: Path, box: Label? = none) {
   }
 
   @contents = extended
-  @entries.push(entry)
+  @catalog.add(entry)
 }

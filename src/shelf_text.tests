@@ -1,5 +1,5 @@
+import ./catalog { Catalog }
 import ./samples
-import ./shelf { Shelf }
 
 pub const square = "N 80, E 80, S 80, W 80"
 pub const triangle = "E 10, N 10, SW 14"
@@ -222,5 +222,5 @@ test "whatever the box, its line is read back as one card, under the box's words
   card = square_card()
   contents = with_line("", line_for(card, box))
   expect names_on(contents) == ["{words.join(" ")} 1-007"]
-  expect Shelf.parse(contents).find(card) == :as_itself
+  expect Catalog.parse(contents).find(card) == :as_itself
 }
