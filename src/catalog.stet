@@ -4,8 +4,6 @@ import ./shelf_text { Entry, last_word }
 
 pub type Catalog { entries: List<Entry> }
 
-pub fn Catalog.new() -> Catalog { Catalog { entries: [] } }
-
 pub fn Catalog.parse(contents: [u8]) -> Catalog {
   Catalog { entries: shelf_text.entries_in(contents) }
 }

@@ -5,6 +5,7 @@ import system
 import ./catalog { Catalog }
 import ./drawing { Millimeters }
 import ./rating { Grade }
+import ./report { Refusal }
 import ./series { Card, CardNumber, RanOut, Series }
 import ./shelf { Shelf }
 import ./shelf_text { BadLine, Label }
@@ -50,9 +51,21 @@ fn Options.wants(self, card: Card) -> Bool {
   card.number >= @first and (@grade is none or @grade == card.puzzle.exposure.grade())
 }
 
-fn Options.label(self) -> Label? {
-  typed = try @box
-  Label.parse(system.raw_name_bytes(typed.text()).utf8_lossy())
+// Returns none if no shelf was named. From here on, only the Shelf knows its file and its box.
+fn Options.open_shelf(self) -> Shelf? {
+  claim if succeeds { (result is none) == (@shelf is none) }
+
+  file = try @shelf
+  box = @box.map(typed => Label.parse(system.raw_name_bytes(typed.text()).utf8_lossy())) catch bad {
+    fail Refusal.bad_box(bad)
+  }
+
+  Shelf.open(file.path(), box) catch e {
+    fail match e {
+      io.Error(failure) => Refusal.unreadable_shelf(failure)
+      BadLine(bad) => Refusal.bad_line(file, bad)
+    }
+  }
 }
 
 // A name always means the same page, so that one run can't spoil another's cards.
@@ -92,7 +105,23 @@ fn save_card(folder: Path, card: Card, size: Millimeters) {
   io.save(page_path(folder, "card", card, size), drawing.puzzle_side(card, size))
 }
 
-fn make_cards(options: Options, take owned: Shelf, box: Label?, attempts: Size) {
+// Saves the card and puts it on the shelf. Returns false if its figure is there already.
+fn save_if_new(folder: Path, card: Card, size: Millimeters, edit shelf: Shelf) -> Bool {
+  finding = shelf.catalog.find(card)
+  shelf.check_unchanged()
+  match finding {
+    :as_itself => {}
+    :as_another(name) => Console.print(skip_notice(card, name))
+    :absent => {
+      save_card(folder, card, size)
+      shelf.add(card)
+    }
+  }
+
+  finding is :absent
+}
+
+fn make_cards(options: Options, take shelf: Shelf?, attempts: Size) {
   // A run saves only what its one series has just dealt, and lists a card only once that's saved
   // and shelved.
   claim Series.new.calls.size <= 1
@@ -100,8 +129,7 @@ fn make_cards(options: Options, take owned: Shelf, box: Label?, attempts: Size) 
   claim before Console.print(line) {
     (last save_card(_, card, size) returned _
         and line == summary(card, size)
-        and (options.shelf is none
-          or (last Shelf.add(_, shelved, _, _) returned _ and identical(shelved, card))))
+        and (shelf is none or (last Shelf.add(_, shelved) returned _ and identical(shelved, card))))
       or (last Catalog.find(_, skipped) returned :as_another(name)
         and line == skip_notice(skipped, name))
   }
@@ -119,20 +147,21 @@ fn make_cards(options: Options, take owned: Shelf, box: Label?, attempts: Size) 
   }
 
   // No card is saved if its figure was on the shelf, and none is shelved until it's saved.
-  claim before save_card(_, card, _) { not owned.catalog.holds(card) }
-  claim before Shelf.add(_, card, _, _) {
+  claim before save_card(_, card, _) {
+    if shelf is some(opened) { not opened.catalog.holds(card) }
+  }
+
+  claim before Shelf.add(_, card) {
     last save_card(_, saved_card, _) returned _ and identical(saved_card, card)
   }
 
   // Once a card has been looked up, the shelf is checked before that card is saved or listed.
   claim before save_card(_, _, _) {
-    options.shelf is none
-      or after Catalog.find(_, _) returned _ { Shelf.check_unchanged returned _ }
+    shelf is none or after Catalog.find(_, _) returned _ { Shelf.check_unchanged returned _ }
   }
 
   claim before Console.print(_) {
-    options.shelf is none
-      or after Catalog.find(_, _) returned _ { Shelf.check_unchanged returned _ }
+    shelf is none or after Catalog.find(_, _) returned _ { Shelf.check_unchanged returned _ }
   }
 
   claim if succeeds {
@@ -150,64 +179,29 @@ fn make_cards(options: Options, take owned: Shelf, box: Label?, attempts: Size) 
 
     card = deck.deal(attempts)
     if not options.wants(card) { continue }
-    finding = owned.catalog.find(card)
-    if options.shelf is some(file) { owned.check_unchanged(file.path()) }
-    match finding {
-      :as_itself => {}
-      :as_another(name) => Console.print(skip_notice(card, name))
-      :absent => {
-        save_card(folder, card, options.size)
-        if options.shelf is some(file) { owned.add(card, file.path(), box) }
-        Console.print(summary(card, options.size))
-        saved += 1
-      }
+    if edit shelf is some(opened) {
+      if not save_if_new(folder, card, options.size, edit opened) { continue }
+    } else {
+      save_card(folder, card, options.size)
     }
+
+    Console.print(summary(card, options.size))
+    saved += 1
   }
-}
-
-// A page states its size to the hundredth, so this starts from that. It may be too large for an
-// Int.
-fn rounded_up(millimeters: F64) -> Text { millimeters.round_to(2).ceil().to_fixed(0) }
-
-// A browser shrinks a page to fit its paper, and the pieces then no longer match the card.
-fn warn_if_too_large(page: drawing.PageSize) {
-  if page.fits_a4() { return }
-  io.print_error(
-    "tangram: each page is {rounded_up(page.width)} by {rounded_up(page.height)} mm, "
-      + "too large for A4; print at actual size on larger paper"
-  )
 }
 
 // `attempts` is how many searches a card gets before its series ends.
 fn run(attempts: Size) -> u8 {
+  // A shelf that was named is never left out.
+  claim before make_cards(options, shelf, _) { (shelf is none) == (options.shelf is none) }
+
   options = cli.read<Options>("tangram", reject_repeats: true) catch e { return cli.report(e) }
-  box = options.label() catch e {
-    return cli.report(cli.invalid("tangram", "--box {e.problem}"))
-  }
-
-  var owned = Shelf()
-  if options.shelf is some(file) {
-    owned = Shelf.parse(io.read(file.path())) catch e {
-      return match e {
-        io.Error(reason) => io.report(2, "tangram: {reason}")
-        BadLine(bad) =>
-          io.report(2, "tangram: {file}: line {bad.number}: {system.unquoted_line(bad.problem)}")
-      }
-    }
-  }
-
-  warn_if_too_large(drawing.page_size(options.size))
-  make_cards(options, owned, box, attempts) catch e {
+  shelf = options.open_shelf() catch refusal { return report.refused(refusal) }
+  report.warn_if_too_large(drawing.page_size(options.size))
+  make_cards(options, shelf, attempts) catch e {
     return match e {
-      io.Error(reason) if reason.reason is :changed => io.report(
-        1,
-        "tangram: {reason.path} changed during the run, so cards already listed may be missing from it",
-      )
-      io.Error(reason) => io.report(1, "tangram: {reason}")
-      RanOut(end) => io.report(
-        1,
-        "tangram: found no new figure for card {end.number}, so this series ends there",
-      )
+      io.Error(failure) => report.file_failed(failure)
+      RanOut(end) => report.ran_out(end)
     }
   }
 

@@ -2,45 +2,50 @@ import file_details
 import system { FakeDisk }
 import ./shelf_text { square_card, with_line }
 
+// A shelf whose file held these bytes when it was read, and no card.
+fn once_read(path: Path, contents: [u8]) -> Shelf {
+  Shelf { path, contents, catalog: Catalog.parse(""), box: none }
+}
+
 test "a line is added only if the file holds just the bytes that were read" (
   was: List<u8>,
   now: List<u8>,
   is_same: Bool,
 ) with Fs, Disk, FileInfo, FileControl = FakeDisk.new() {
-  var owned = Shelf { catalog: Catalog(), contents: was }
+  var shelf = once_read("shelf", was)
   found = if is_same { was } else { now }
   Fs.files["shelf"] = found
   if found == was {
-    owned.check_unchanged("shelf")
-    owned.add(square_card(), "shelf")
+    shelf.check_unchanged()
+    shelf.add(square_card())
     expect io.read("shelf") == with_line(was, "1-007: S 80.0, E 80.0, N 80.0, W 80.0")
-    expect owned.catalog.find(square_card()) == :as_itself
-    owned.check_unchanged("shelf")
+    expect shelf.catalog.find(square_card()) == :as_itself
+    shelf.check_unchanged()
   } else {
-    expect owned.check_unchanged("shelf") fails io.Error { reason: :changed, .. }
-    expect owned.add(square_card(), "shelf") fails io.Error { reason: :changed, .. }
+    expect shelf.check_unchanged() fails io.Error { reason: :changed, .. }
+    expect shelf.add(square_card()) fails io.Error { reason: :changed, .. }
     expect io.read("shelf") == found
   }
 }
 
 test "a shelf that has gone isn't made again"
     with Fs, Disk, FileInfo, FileControl = FakeDisk.new() {
-  var owned = Shelf()
   io.make_folders("folder")
   io.save("file", "")
   paths: List<Path> = ["shelf", "gone/shelf", "file/shelf", "folder"]
   for path in paths {
-    expect owned.check_unchanged(path) fails io.Error { reason: :changed, .. }
-    expect owned.add(square_card(), path) fails io.Error { reason: :changed, .. }
+    var shelf = once_read(path, "")
+    expect shelf.check_unchanged() fails io.Error { reason: :changed, .. }
+    expect shelf.add(square_card()) fails io.Error { reason: :changed, .. }
   }
 
   expect io.list_names(".") == ["file", "folder"]
 }
 
 test "a read-only shelf isn't replaced" with Fs, Disk, FileInfo, FileControl = FakeDisk.new() {
-  var owned = Shelf.parse("# mine")
   io.save("shelf", "# mine")
+  var shelf = Shelf.open("shelf")
   file_details.chmod("shelf", 0o444)
-  expect owned.add(square_card(), "shelf") fails io.Error { reason: :denied, .. }
+  expect shelf.add(square_card()) fails io.Error { reason: :denied, .. }
   expect io.read_text("shelf") == "# mine"
 }
