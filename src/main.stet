@@ -68,21 +68,23 @@ fn Options.open_shelf(self) -> Shelf? {
   }
 }
 
+type PageKind = card | key
+
 // A name always means the same page, so that one run can't spoil another's cards.
-fn file_name(kind: Str, card: Card, size: Millimeters) -> Text {
+fn file_name(kind: PageKind, card: Card, size: Millimeters) -> Text {
   suffix = if size == usual_size { "" } else { "-{size}mm" }
-  "{kind}-{card.name()}{suffix}.svg"
+  "{kind.name}-{card.name()}{suffix}.svg"
 }
 
 fn summary(card: Card, size: Millimeters) -> Text {
   seen = card.puzzle.exposure
-  "{file_name("card", card, size)}  {seen.grade().name.pad_end(6)}  "
+  "{file_name(:card, card, size)}  {seen.grade().name.pad_end(6)}  "
     + "exposed edges {"{seen.edges}".pad_start(2)}, corners {"{seen.corners}".pad_start(2)}"
 }
 
 fn skip_notice(card: Card, name: Str) -> Text { "skipped {card.name()}: on the shelf as {name}" }
 
-fn page_path(folder: Path, kind: Str, card: Card, size: Millimeters) -> Path {
+fn page_path(folder: Path, kind: PageKind, card: Card, size: Millimeters) -> Path {
   "{folder}/{file_name(kind, card, size)}"
 }
 
@@ -90,19 +92,18 @@ fn save_card(folder: Path, card: Card, size: Millimeters) {
   // The key goes first, so that an interrupted run leaves no card without one.
   claim before io.save(path, page) {
     if io.save never called {
-      identical(path, page_path(folder, "key", card, size))
-        and page == drawing.key(card, size).bytes
+      identical(path, page_path(folder, :key, card, size)) and page == drawing.key(card, size).bytes
     } else {
       io.save returned _
-        and identical(path, page_path(folder, "card", card, size))
+        and identical(path, page_path(folder, :card, card, size))
         and page == drawing.puzzle_side(card, size).bytes
     }
   }
 
   claim if succeeds { io.save.calls.size == 2 and io.save never failed }
 
-  io.save(page_path(folder, "key", card, size), drawing.key(card, size))
-  io.save(page_path(folder, "card", card, size), drawing.puzzle_side(card, size))
+  io.save(page_path(folder, :key, card, size), drawing.key(card, size))
+  io.save(page_path(folder, :card, card, size), drawing.puzzle_side(card, size))
 }
 
 // Saves the card and puts it on the shelf. Returns false if its figure is there already.
