@@ -177,6 +177,12 @@ fn make_cards(options: Options, take shelf: Shelf?, attempts: Size) {
   var deck = Series(options.series), saved = 0
   while saved < options.count {
     invariant every save_card(_, earlier, _) returned _ { earlier.number <= deck.dealt_count() }
+    invariant (shelf is none) == ((old shelf) is none)
+    invariant if (old shelf) is some(at_first) and shelf is some(now) {
+      every other: Card {
+        if at_first.catalog.holds(other) { now.catalog.holds(other) }
+      }
+    }
 
     card = deck.deal(attempts)
     if not options.wants(card) { continue }
