@@ -8,49 +8,18 @@ import itertools
 import math
 import os
 import re
-import subprocess
 import sys
 import xml.etree.ElementTree as xml
 
-TOLERANCE = 0.05  # Page units. Coordinates are rounded to 0.01, and a short edge is 40 long.
+sys.dont_write_bytecode = True
+from pages import SVG, TOLERANCE, area, captions, count_clues, polygons, relative, shared_length, sides
+from program import finish_run, run, start_run
+
 CLEARANCE = 10  # A quarter of a short edge.
-SVG = "{http://www.w3.org/2000/svg}"
-
-
-def polygons(path):
-    """Each polygon's corners, as complex numbers, by its color."""
-    found = list(xml.parse(path).iter(SVG + "polygon"))
-    by_color = {
-        each.get("fill"): [complex(*map(float, pair.split(","))) for pair in each.get("points").split()]
-        for each in found
-    }
-    assert len(by_color) == len(found), f"{path}: a color is used twice"
-    return by_color
-
-
-def captions(path):
-    return [each.text for each in xml.parse(path).iter(SVG + "text")]
-
-
-def sides(polygon):
-    return list(zip(polygon, polygon[1:] + polygon[:1]))
 
 
 def perimeter(polygon):
     return sum(abs(end - start) for start, end in sides(polygon))
-
-
-def relative(point, side):
-    """The point as seen from a side: real is along it, and imaginary is off it."""
-    start, end = side
-    return (point - start) * abs(end - start) / (end - start)
-
-
-def shared_length(side, other):
-    a, b = (relative(point, side) for point in other)
-    if max(abs(a.imag), abs(b.imag)) > 4 * TOLERANCE:
-        return 0
-    return max(0, min(abs(side[1] - side[0]), max(a.real, b.real)) - max(0, min(a.real, b.real)))
 
 
 def seam_length(one, other):
@@ -70,10 +39,6 @@ def gap(side, other):
     if straddles(side, other) and straddles(other, side):
         return 0
     return min(distance(point, far) for near, far in ((side, other), (other, side)) for point in near)
-
-
-def area(polygon):
-    return abs(sum((start.conjugate() * end).imag for start, end in sides(polygon))) / 2
 
 
 def is_outside(one, other):
@@ -167,28 +132,6 @@ def check_nothing_else_shows(card):
     assert page.find(SVG + "polygon").keys() == ["points", "fill"], f"{card}: the shape isn't plain"
 
 
-def corners(polygon):
-    """Each corner, with unit steps along the sides that come before and after it."""
-    return [
-        (at, (before - at) / abs(before - at), (after - at) / abs(after - at))
-        for (before, at), (_, after) in sides(sides(polygon))
-    ]
-
-
-def count_clues(silhouette, pieces):
-    """The exposed edges and corners, as README.md defines them."""
-    edges = sum(
-        all(shared_length(side, theirs) < TOLERANCE
-            for other in pieces if other is not piece for theirs in sides(other))
-        for piece in pieces for side in sides(piece)
-    )
-    shown = sum(
-        any(all(abs(a - b) < TOLERANCE for a, b in zip(corner, theirs)) for theirs in corners(silhouette))
-        for piece in pieces for corner in corners(piece)
-    )
-    return edges, shown
-
-
 def grade_for(clues):
     return "easy" if clues >= 16 else "medium" if clues >= 14 else "hard" if clues >= 12 else "expert"
 
@@ -215,10 +158,8 @@ def check_rating(line, card, key):
 
 def check_deck(folder, series, numbers, size=80, options=""):
     """Makes a deck that should have the cards with these numbers, and returns their silhouettes."""
-    command = [os.environ["PROGRAM"], folder, "-n", str(len(numbers)), *options.split()]
-    run = subprocess.run(command, text=True, capture_output=True)
-    assert run.returncode == 0, run.stderr
-    listing = run.stdout.splitlines()
+    code, listing, messages = finish_run(start_run(folder, f"-n {len(numbers)} {options}"))
+    assert code == 0, messages
     suffix = "" if size == 80 else f"-{size}mm"
     cards = [f"{folder}/card-{series}-{number:03}{suffix}.svg" for number in numbers]
     keys = [f"{folder}/key-{series}-{number:03}{suffix}.svg" for number in numbers]
@@ -228,7 +169,7 @@ def check_deck(folder, series, numbers, size=80, options=""):
 
     for path in saved:
         check_page(path, size)
-        assert run.stderr == warning_for(path), f"{path}: wrong warning: {run.stderr}"
+        assert messages == warning_for(path), f"{path}: wrong warning: {messages}"
     assert len(polygons(cut_out)) == 7
 
     silhouettes = {}
@@ -268,12 +209,11 @@ def main():
 
     # --grade picks out just the cards that the whole series lists with that grade.
     last = 2**63 - 1
-    whole = subprocess.check_output([os.environ["PROGRAM"], "whole", "--series", str(last), "-n", "44"], text=True)
-    experts = [number for number, line in enumerate(whole.splitlines(), 1) if number >= 5 and "expert" in line]
+    whole = run("whole", f"--series {last} -n 44")
+    experts = [number for number, line in enumerate(whole, 1) if number >= 5 and "expert" in line]
     assert len(experts) == 8
     options = f"--series {last} --grade expert --first 5"
     check_no_repeats(check_deck("experts", last, experts, 80, options))
 
 
-if __name__ == "__main__":
-    main()
+main()

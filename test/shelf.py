@@ -1,7 +1,9 @@
 #!/usr/bin/env python3
 """Holds the built program's --shelf against a plain model, which works from the saved SVG files.
 
-The model follows the ticket's words in floating point, and compares the corners' angles.
+In the model, a figure matches a line if, turned or flipped, it has the same angles at its corners as
+the line's walk, and each side's share of the way round is within 0.02 of the walk's. It works in
+floating point, and shares nothing with the program.
 
 Usage: PROGRAM=path shelf.py
 """
@@ -10,22 +12,16 @@ import math
 import os
 import random
 import resource
-import subprocess
 import sys
 from pathlib import Path
 
 sys.dont_write_bytecode = True
-from deck import area, polygons, sides
+from pages import area, polygons, sides
+from program import finish_run, run, start_run
 
 POINTS = ["E", "NE", "N", "NW", "W", "SW", "S", "SE"]
 LINE_ENDS = ["\n", "\r", "\r\n", "\v", "\f", "\x85", "\u2028", "\u2029"]
 SPACES = " \t\xa0\u1680\u202f\u205f\u3000\ufeff" + "".join(map(chr, range(0x2000, 0x200B)))
-
-
-def run(folder, options, shelf=None, box=None):
-    command = [os.environ["PROGRAM"], folder, *options.split(), *(["--shelf", shelf] if shelf else [])]
-    command += ["--box", box] if box else []
-    return subprocess.check_output(command, text=True).splitlines()
 
 
 def walk_on(card):
@@ -47,12 +43,13 @@ def written(name, walk):
 
 def retyped(text, rng):
     """The same lines, each after a comment, with any line ends and any spaces."""
-    def gap(least):
+    def spaces(least):
         return "".join(rng.choices(SPACES, k=rng.randint(least, 2)))
 
     lines = [line for entry in text.splitlines() for line in ("# Next", entry)]
     return "".join(
-        gap(0) + "".join(gap(1) if char == " " else char for char in line) + gap(0) + rng.choice(LINE_ENDS)
+        spaces(0) + "".join(spaces(1) if char == " " else char for char in line) + spaces(0)
+        + rng.choice(LINE_ENDS)
         for line in lines
     )
 
@@ -80,7 +77,8 @@ def misfit(figure, walk):
     return min(misfits)
 
 
-def gap(walk):
+def closing_error(walk):
+    """How far the walk ends from its start, as a share of its whole length."""
     end = sum(cmath.rect(length, way * math.pi / 4) for way, length in walk)
     return abs(end) / sum(length for _, length in walk)
 
@@ -91,7 +89,7 @@ def mismeasured(figure, rng):
     while True:
         slip = whole * rng.uniform(0.015, 0.03)
         walk = [(way, length + rng.uniform(-slip, slip)) for way, length in figure]
-        if min(length for _, length in walk) > 0 and gap(walk) < 0.0199:
+        if min(length for _, length in walk) > 0 and closing_error(walk) < 0.0199:
             if abs(misfit(figure, walk) - 0.02) > 0.0002:
                 break
     turn, face, unit = rng.randrange(8), rng.choice([1, -1]), 10 ** rng.uniform(-3, 6)
@@ -173,16 +171,12 @@ def check_a_line_counts_at_once():
 def check_pipes_and_devices_are_refused():
     """Nothing writes to it a second time, so a run that read it again would never end."""
     os.mkfifo("pipe")
-    command = [os.environ["PROGRAM"], "piped", "--shelf", "pipe"]
-    with subprocess.Popen(command, stdout=subprocess.PIPE, stderr=subprocess.PIPE, text=True) as process:
-        try:
-            Path("pipe").write_text("# Bought cards\n")
-            listing, message = process.communicate(timeout=60)
-        finally:
-            process.kill()
-    assert (process.returncode, listing) == (1, "") and "it's a pipe" in message, message
-    device = subprocess.run([*command[:-1], os.devnull], capture_output=True, text=True)
-    assert device.returncode == 1 and "or a device" in device.stderr, device.stderr
+    process = start_run("piped", shelf="pipe")
+    Path("pipe").write_text("# Bought cards\n")
+    code, listing, messages = finish_run(process, timeout=60)
+    assert (code, listing) == (1, []) and "it's a pipe" in messages, messages
+    code, _, messages = finish_run(start_run("piped", shelf=os.devnull))
+    assert code == 1 and "or a device" in messages, messages
     assert os.listdir("piped") == ["set-80mm.svg"]
 
 

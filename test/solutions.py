@@ -7,12 +7,11 @@ Usage: PROGRAM=path solutions.py [COUNT], where COUNT is how many cards to take 
 """
 import cmath
 import math
-import os
-import subprocess
 import sys
 
 sys.dont_write_bytecode = True
-from deck import TOLERANCE, count_clues, polygons, sides
+from pages import TOLERANCE, count_clues, polygons, sides
+from program import run
 
 NEAR = 2 * TOLERANCE
 DIRECTIONS = [cmath.rect(1, eighths * math.pi / 4) for eighths in range(8)]
@@ -114,8 +113,7 @@ def check_key(card, key):
 def main():
     count = int(sys.argv[1]) if len(sys.argv) > 1 else 30
     for series in (1, 2):
-        command = [os.environ["PROGRAM"], "solved", "--series", str(series), "-n", str(count)]
-        subprocess.run(command, check=True, stdout=subprocess.DEVNULL)
+        run("solved", f"--series {series} -n {count}")
         for number in range(1, count + 1):
             check_key(f"solved/card-{series}-{number:03}.svg", f"solved/key-{series}-{number:03}.svg")
 
