@@ -40,11 +40,8 @@
   reads the shelf and before it makes the folder. The warning gives the size that the files state,
   rounded up to whole millimeters. The run goes on even if the warning can't be written.
 - Saving replaces files of the same name, and leaves the rest of the folder alone.
-- A run stops with 1 at the first file that can't be saved, and that includes the shelf.
-- If 500 searches in a row find no new figure for a card, the series ends there, and the run stops with
-  1. The message names the card's number, and no grade.
-- If the list's reader goes away, as with `| head`, the run stops quietly with 141, and the later cards
-  aren't made. If the list can't be written, the cards are still saved, and the exit code is 101.
+- A series runs out when 500 searches in a row find no new figure for a card. The message names the
+  card's number, and no grade.
 - An option that's given twice is named by its long name, so `-n` is called `--count`.
 - A card that `--first` or `--grade` leaves out is never listed as skipped, or put on the shelf.
 - A card's line counts at once, so it can cause a later card of the same run to be skipped.
@@ -67,8 +64,7 @@
   of any kind first gets a line feed, unless the file holds only a byte order mark.
 
 ### The shelf's file
-- A shelf that's removed or moved during a run has changed, and isn't made again. A pipe or a device
-  is refused with 1, before any card is saved.
+- A shelf that's removed or moved during a run has changed, and isn't made again.
+- A pipe or a device as the shelf stops the run before any card is saved.
 - The shelf is replaced whole for each card, so its folder has to be writable too. A symbolic link to
-  it is followed, unless the link is in the cards' folder and leads out of it, which is refused. Another
-  hard link to it keeps the old lines.
+  it is followed, but for the one case in README.md's limits. Another hard link keeps the old lines.
