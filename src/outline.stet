@@ -265,7 +265,5 @@ pub proof fn only_neighbors_come_close(
   }
 
   // The same goes for the other side, so the gap between their ends is a gap between all points.
-  prove every direction: Direction { is_between_the_ends(outline.sides[later], b, direction) } by {
-    an_edge_stays_between_its_ends(outline.sides[later], b, direction)
-  }
+  prove every direction: Direction { is_between_the_ends(outline.sides[later], b, direction) }
 }
